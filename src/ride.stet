@@ -1,0 +1,96 @@
+// One rider's way down one lane, as anyone at the roadside could see it. A Ride knows which cards
+// remain and never their order, so it's safe to hand to the rival and to the screen.
+import ./balance { Balance, Bough, Card, Chance, Side, topples, wobbled_lean }
+
+pub const boughs_per_tree = 3
+
+// How many trees a rider can see beyond the one that they're under.
+pub const sight = 2
+
+pub type Tree = [Bough; boughs_per_tree]
+pub type BoughIndex = Int where 0 <= it < boughs_per_tree
+pub data Pick { bough: BoughIndex, basket: Side }
+pub type Move = ride_on | pick(Pick) | dismount
+pub type Stage = deciding | picking | dismounted | fallen
+
+// Each card that's drawn brings the rider to the next tree.
+pub type Ride {
+  trees: List<Tree>,
+  pub readonly cards: List<Card>,
+  pub readonly drawn: List<Card> = [],
+  pub readonly balance: Balance = Balance {},
+  pub readonly stage: Stage = :deciding,
+}
+  // The cards never run out before the trees do.
+  claim @drawn.size <= @trees.size <= @drawn.size + @cards.size
+  claim if @stage is :picking { @drawn.size > 0 }
+
+pub fn Ride.new(trees: [Tree], deck: [Card]) -> Ride {
+  require trees.size <= deck.size
+
+  Ride { trees: copy trees, cards: deck.sorted() }
+}
+
+pub fn Ride.tree_count(self) -> Size { @trees.size }
+
+// Returns the tree that the rider is under, or none before the first card.
+pub fn Ride.tree(self) -> Tree? { @trees.get(@drawn.size - 1) }
+
+pub fn Ride.trees_in_sight(self) -> [Tree] { @trees[@drawn.size..].first_items(sight) }
+
+pub fn Ride.is_over(self) -> Bool { @stage is :dismounted | :fallen }
+
+pub fn Ride.allows(self, move: Move) -> Bool {
+  match move {
+    :ride_on => @stage is :deciding and @drawn.size < @trees.size
+    :pick(_) => @stage is :picking
+    :dismount => @stage is :deciding and @drawn.size > 0
+  }
+}
+
+// The points that this ride has stored.
+pub fn Ride.stored(self) -> Int {
+  claim result == if @stage is :dismounted { @balance.points() } else { 0 }
+
+  match @stage {
+    :dismounted => @balance.points()
+    :deciding | :picking | :fallen => 0
+  }
+}
+
+pub fn Ride.chance_of_falling(self) -> Chance { @balance.chance_of_falling(@cards) }
+
+// Returns the balance that a pick would leave.
+pub fn Ride.balance_after(self, pick: Pick) -> Balance {
+  require @stage is :picking
+
+  @balance.after_pick(@trees[@drawn.size - 1][pick.bough], pick.basket)
+}
+
+pub fn Ride.pick(edit self, pick: Pick) {
+  require @allows(:pick(pick))
+  claim self == Ride { ..old self, balance: (old self).balance_after(pick), stage: :deciding }
+
+  @balance = @balance_after(pick)
+  @stage = :deciding
+}
+
+pub fn Ride.wobble(edit self, card: Card) {
+  require @allows(:ride_on), @cards.has(card)
+  claim @balance.lean == wobbled_lean(old @balance, card)
+  claim @stage == if topples(old @balance, card) { :fallen } else { :picking }
+  claim @drawn == old @drawn + [card]
+  claim is_permutation([card] + @cards, old @cards)
+
+  @stage = if @balance.is_toppled_by(card) { :fallen } else { :picking }
+  @balance = @balance.after_wobble(card)
+  @cards.remove(@cards.find(card) else panic("the card was required to be there"))
+  @drawn.push(card)
+}
+
+pub fn Ride.dismount(edit self) {
+  require @allows(:dismount)
+  claim self == Ride { ..old self, stage: :dismounted }
+
+  @stage = :dismounted
+}

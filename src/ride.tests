@@ -1,0 +1,57 @@
+import ./balance { Fruit }
+
+const apple_tree: Tree = [
+  Bough { reach: 3, fruit: Fruit { golden: 1 } },
+  Bough { reach: -2, fruit: Fruit { red: 2 } },
+  Bough { reach: 0, fruit: Fruit { red: 1 } },
+]
+
+fn start(trees: Size) -> Ride { Ride.new(List.filled(trees, apple_tree), [4, -1, 0, -1, 2]) }
+
+fn allowed(ride: Ride) -> List<Move> {
+  moves: List<Move> = [:ride_on, :pick(Pick { bough: 0, basket: :left }), :dismount]
+  moves.filter(move => ride.allows(move))
+}
+
+test "a turn is a card, a pick, and then a choice to ride on or dismount" {
+  var ride = start(3)
+  expect allowed(ride) == [:ride_on] and ride.tree() is none
+  ride.wobble(2)
+  expect allowed(ride) is [:pick(_)] and ride.tree() == apple_tree
+  ride.pick(Pick { bough: 1, basket: :right })
+  expect allowed(ride) == [:ride_on, :dismount]
+  expect ride.balance == Balance { lean: 0, right: Fruit { red: 2 } } and ride.stored() == 0
+  ride.dismount()
+  expect allowed(ride).is_empty() and ride.stored() == 2
+}
+
+test "a drawn card stays out, and its twin stays in" {
+  var ride = start(3)
+  expect ride.cards == [-1, -1, 0, 2, 4]
+  ride.wobble(-1)
+  expect ride.cards == [-1, 0, 2, 4] and ride.drawn == [-1]
+}
+
+test "a reach past the limit isn't a fall, but the next card may be" {
+  var ride = start(3)
+  ride.wobble(4)
+  ride.pick(Pick { bough: 0, basket: :left })
+  expect ride.balance.lean == 7 and not ride.is_over()
+  expect ride.chance_of_falling() == Chance { falls: 2, out_of: 4 }
+  ride.wobble(0)
+  expect ride.stage is :fallen and ride.stored() == 0 and allowed(ride).is_empty()
+}
+
+test "at the last tree, all that's left is to dismount" {
+  var ride = start(1)
+  ride.wobble(0)
+  ride.pick(Pick { bough: 2, basket: :left })
+  expect allowed(ride) == [:dismount]
+}
+
+test "a rider sees two trees ahead, or as many as are left" {
+  var ride = start(each(1..=5))
+  expect ride.trees_in_sight().size == min(ride.tree_count(), 2)
+  ride.wobble(0)
+  expect ride.trees_in_sight().size == min(ride.tree_count() - 1, 2)
+}
