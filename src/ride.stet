@@ -76,7 +76,8 @@ pub fn Ride.pick(edit self, pick: Pick) {
 }
 
 pub fn Ride.wobble(edit self, card: Card) {
-  require @allows(:ride_on), @cards.has(card)
+  require @allows(:ride_on)
+  proved require @cards.has(card)
   claim @balance.lean == wobbled_lean(old @balance, card)
   claim @stage == if topples(old @balance, card) { :fallen } else { :picking }
   claim @drawn == old @drawn + [card]

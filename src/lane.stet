@@ -1,0 +1,69 @@
+// A lane with its shuffled deck, and a rider's attempt at it. The deck is private to this module,
+// and the only way to learn of its order is to ride on.
+import ./balance { Card, topples, wobbled_lean }
+import ./ride { Move, Ride, Tree }
+
+pub type Lane { pub readonly name: Text, trees: List<Tree>, deck: List<Card> }
+  claim @trees.size <= @deck.size
+
+// The cards will be drawn from the front of `deck`.
+pub fn Lane.new(name: Str, trees: [Tree], deck: [Card]) -> Lane {
+  require trees.size <= deck.size
+
+  Lane { name, trees: copy trees, deck: copy deck }
+}
+
+pub type Attempt { pub readonly lane: Lane, pub readonly ride: Ride, face_down: List<Card> }
+  // Each of the lane's cards is either drawn or face down, and they come up in the lane's order.
+  claim @ride.drawn + @face_down == @lane.deck
+  // The cards that the rider takes to be remaining are the ones that really are.
+  claim is_permutation(@ride.cards, @face_down)
+
+pub fn Attempt.new(lane: Lane) -> Attempt {
+  claim result.lane == lane and result.ride == Ride.new(lane.trees, lane.deck)
+
+  Attempt { lane, ride: Ride.new(lane.trees, lane.deck), face_down: lane.deck }
+}
+
+pub fn Attempt.play(edit self, move: Move) {
+  require @ride.allows(move)
+  claim @lane == old @lane
+  claim if move is :ride_on {
+    @ride.drawn == old @ride.drawn + [old @face_down[0]]
+      and @ride.balance.lean == wobbled_lean(old @ride.balance, old @face_down[0])
+      and (@ride.stage is :fallen) == topples(old @ride.balance, old @face_down[0])
+  } else {
+    @ride.drawn == old @ride.drawn and @ride.stage is not :fallen
+  }
+
+  claim @ride.stored() == if move is :dismount { old @ride.balance.points() } else { 0 }
+
+  match move {
+    :ride_on => @ride.wobble(@face_down.remove(0))
+    :pick(pick) => @ride.pick(pick)
+    :dismount => @ride.dismount()
+  }
+}
+
+// The chance counts exactly the face-down cards that would make `play` end in a fall.
+pub proof fn chance_is_exact(attempt: Attempt) {
+  claim attempt.ride.chance_of_falling().out_of == attempt.face_down.size
+  claim attempt.ride.chance_of_falling().falls
+    == attempt.face_down.count(card => topples(attempt.ride.balance, card))
+}
+
+// However a deck is shuffled, a rider starts out knowing the same things.
+pub proof fn shuffle_is_hidden(a: Lane, b: Lane) {
+  require a.trees == b.trees, is_permutation(a.deck, b.deck)
+  claim Attempt.new(a).ride == Attempt.new(b).ride
+}
+
+// From then on, a move reveals nothing about the deck but the card that it draws.
+pub fn reveals_only_the_drawn_card(take a: Attempt, take b: Attempt, move: Move) -> Bool {
+  require a.ride == b.ride, a.ride.allows(move)
+  claim result
+
+  a.play(move)
+  b.play(move)
+  a.ride == b.ride or a.ride.drawn != b.ride.drawn
+}
