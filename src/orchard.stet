@@ -1,0 +1,54 @@
+// Lays out the lanes of a game from a seed.
+import random { Rng }
+import ./balance { Bough, Card, Fruit, Reach }
+import ./lane { Lane }
+import ./ride { Tree }
+
+pub const trees_per_lane = 10
+const trees_without_gold = 3
+
+data Road { name: Text, cards: List<Card> }
+
+// Every road has a 5 each way, so that at first only a perfect balance is safe.
+const roads: List<Road> = [
+  Road { name: "Pippin Walk", cards: [-5, -4, -3, -2, -2, -1, -1, 0, 0, 1, 1, 2, 2, 3, 4, 5] },
+  Road { name: "Ditchside", cards: [-5, -5, -4, -4, -3, -3, -2, -2, -1, -1, 0, 1, 2, 3, 4, 5] },
+  Road { name: "Russet Row", cards: [-5, -4, -3, -3, -2, -2, -1, 0, 0, 1, 2, 2, 3, 3, 4, 5] },
+  Road { name: "Windmill Bank", cards: [-5, -4, -3, -2, -1, 0, 1, 1, 2, 2, 3, 3, 4, 4, 5, 5] },
+  Road { name: "Cider Cobbles", cards: [-5, -5, -4, -3, -3, -2, -2, -1, 1, 2, 2, 3, 3, 4, 5, 5] },
+]
+
+pub fn plant(seed: u64) -> List<Lane> {
+  var rng = random.new(seed), lanes = List<Lane>()
+  for road in roads {
+    trees = List.filled_by(trees_per_lane, position => grow_tree(edit rng, position))
+    var deck = copy road.cards
+    rng.shuffle(edit deck)
+    lanes.push(Lane.new(road.name, trees, deck))
+  }
+
+  lanes
+}
+
+// A tree's boughs run from the top down. The higher ones bear more and are a longer reach, and
+// trees bear more the further down the lane they are, to tempt the rider on.
+fn grow_tree(edit rng: Rng, position: Int) -> Tree {
+  side = rng.between(0, 1) * 2 - 1
+  middle_apples = 2 + extra_apple(edit rng, position)
+  is_golden = position >= trees_without_gold and rng.below(10) < 3
+  top = if is_golden {
+    Bough { reach: Reach(side * rng.between(3, 4)), fruit: Fruit { golden: 1 } }
+  } else {
+    red_bough(side * rng.between(2, 3), middle_apples + 1 + extra_apple(edit rng, position))
+  }
+
+  [top, red_bough(-side * rng.between(1, 2), middle_apples), red_bough(rng.between(-1, 1), 1)]
+}
+
+fn extra_apple(edit rng: Rng, position: Int) -> Int {
+  if rng.below(trees_per_lane) < position { 1 } else { 0 }
+}
+
+fn red_bough(reach: Int, apples: Int) -> Bough {
+  Bough { reach: Reach(reach), fruit: Fruit { red: Size(apples) } }
+}
