@@ -1,0 +1,72 @@
+// The computer rider. It makes whichever move stores the most points on average, over every way
+// that the remaining cards could come up at the trees in sight.
+import ./balance { Balance, Card, Side }
+import ./lane { Attempt }
+import ./ride { BoughIndex, Move, Pick, Ride, Tree, boughs_per_tree }
+
+pub fn take_turn(edit attempt: Attempt) {
+  require not attempt.ride.is_over()
+  claim attempt.lane == old attempt.lane
+
+  attempt.play(choose(attempt.ride))
+}
+
+// Given two decks that have shown the same cards so far, the rival does the same with both. The
+// rides can only come to differ by a different card being drawn.
+pub fn ignores_the_order(take a: Attempt, take b: Attempt) -> Bool {
+  require a.ride == b.ride, not a.ride.is_over()
+  claim result
+
+  take_turn(edit a)
+  take_turn(edit b)
+  a.ride == b.ride
+    or (a.ride.drawn.size == b.ride.drawn.size and a.ride.drawn.last() != b.ride.drawn.last())
+}
+
+pub fn choose(ride: Ride) -> Move {
+  require not ride.is_over()
+  claim if ride.tree_count() > 0 { ride.allows(result) }
+
+  if ride.stage is :picking { return :pick(best_pick(ride)) }
+  if not ride.allows(:dismount) { return :ride_on }
+  if ride.allows(:ride_on) and is_worth_riding_on(ride) { :ride_on } else { :dismount }
+}
+
+fn is_worth_riding_on(ride: Ride) -> Bool {
+  value_of_riding_on(ride.balance, ride.cards, ride.trees_in_sight()) > F64(ride.balance.points())
+}
+
+fn best_pick(ride: Ride) -> Pick {
+  var picks = List<Pick>()
+  for bough in 0..boughs_per_tree {
+    for basket in Side.all { picks.push(Pick { bough: BoughIndex(bough), basket }) }
+  }
+
+  picks.max_by(pick => value(ride.balance_after(pick), ride.cards, ride.trees_in_sight()))
+    else panic("every tree has a bough")
+}
+
+// The points to expect for a rider who may now dismount or ride on.
+fn value(balance: Balance, cards: [Card], trees: [Tree]) -> F64 {
+  max(F64(balance.points()), value_of_riding_on(balance, cards, trees))
+}
+
+fn value_of_riding_on(balance: Balance, cards: [Card], trees: [Tree]) -> F64 {
+  tree = trees.first() else return 0.0
+  var total = 0.0
+  for at, card in cards {
+    if balance.is_toppled_by(card) { continue }
+    wobbled = balance.after_wobble(card)
+    rest = cards[..at] + cards[at + 1..]
+    var best = 0.0
+    for bough in tree {
+      for basket in Side.all {
+        best = max(best, value(wobbled.after_pick(bough, basket), rest, trees[1..]))
+      }
+    }
+
+    total += best
+  }
+
+  total / F64(cards.size)
+}
