@@ -1,0 +1,85 @@
+// A match over several lanes. In each, the player rides first and the rival follows.
+import ./lane { Attempt, Lane }
+import ./ride { Move, Ride }
+import ./rival
+
+pub type Turn = yours | rivals | lane_over | game_over
+
+// How one rider's lane ended.
+pub data Outcome { stored: Int, has_fallen: Bool, trees: Size }
+pub data LaneResult { you: Outcome, rival: Outcome }
+
+pub type Game {
+  pub readonly lanes: List<Lane>,
+  // The lanes before the current one.
+  pub readonly past: List<LaneResult> = [],
+  pub readonly you: Attempt,
+  pub readonly rival: Attempt,
+}
+  // Both riders take the same lane.
+  claim @past.size < @lanes.size
+  claim @you.lane == @lanes[@past.size] and @rival.lane == @you.lane
+  // The rival's ride would show the player the deck, so it waits until theirs is over.
+  claim @you.ride.is_over() or @rival.ride.drawn.is_empty()
+
+pub fn Game.new(lanes: [Lane]) -> Game {
+  require not lanes.is_empty()
+  claim result.your_store() == 0 and result.rivals_store() == 0
+
+  Game { lanes: copy lanes, you: Attempt.new(lanes[0]), rival: Attempt.new(lanes[0]) }
+}
+
+pub fn Game.turn(self) -> Turn {
+  if not @you.ride.is_over() { return :yours }
+  if not @rival.ride.is_over() { return :rivals }
+  if @past.size + 1 < @lanes.size { :lane_over } else { :game_over }
+}
+
+pub fn Game.your_store(self) -> Int { @past.sum(each => each.you.stored) + @you.ride.stored() }
+
+pub fn Game.rivals_store(self) -> Int {
+  @past.sum(each => each.rival.stored) + @rival.ride.stored()
+}
+
+// Returns the results of the lanes that both riders have finished.
+pub fn Game.results(self) -> List<LaneResult> {
+  if @turn() is :lane_over | :game_over { @past + [@current_result()] } else { @past }
+}
+
+fn Game.current_result(self) -> LaneResult {
+  LaneResult { you: outcome(@you.ride), rival: outcome(@rival.ride) }
+}
+
+fn outcome(ride: Ride) -> Outcome {
+  Outcome { stored: ride.stored(), has_fallen: ride.stage is :fallen, trees: ride.drawn.size }
+}
+
+pub fn Game.play(edit self, move: Move) {
+  require @you.ride.allows(move)
+
+  // Dismounting stores all that's carried. No other move changes the store, even if it's a fall.
+  claim @your_store()
+    == (old self).your_store() + if move is :dismount { old @you.ride.balance.points() } else { 0 }
+  claim @your_store() >= (old self).your_store()
+  claim @rivals_store() == (old self).rivals_store()
+
+  @you.play(move)
+}
+
+pub fn Game.move_rival(edit self) {
+  require @turn() is :rivals
+  claim @your_store() == (old self).your_store()
+  claim @rivals_store() >= (old self).rivals_store()
+
+  rival.take_turn(edit @rival)
+}
+
+pub fn Game.next_lane(edit self) {
+  require @turn() is :lane_over
+  claim @your_store() == (old self).your_store()
+  claim @rivals_store() == (old self).rivals_store()
+
+  @past.push(@current_result())
+  @you = Attempt.new(@lanes[@past.size])
+  @rival = @you
+}
