@@ -1,0 +1,69 @@
+// The panel beside the rider: this tree's boughs, the trees ahead, and the rider's balance.
+import extra/tui { Frame, Style }
+import ./balance { Balance, Bough, Fruit, Side }
+import ./ink
+import ./ride { BoughIndex, Pick, Ride }
+import ./words
+
+const left_edge = 40
+
+pub fn draw(edit frame: Frame, ride: Ride, cursor: Pick, balance: Balance) {
+  if ride.stage is :picking { draw_picks(edit frame, ride, cursor) }
+  draw_trees_ahead(edit frame, ride)
+  draw_balance(edit frame, balance, is_preview: ride.stage is :picking)
+}
+
+// Each cell has the chance of falling at the next card, if that pick is made.
+fn draw_picks(edit frame: Frame, ride: Ride, cursor: Pick) {
+  tree = ride.tree() else panic("a rider who's picking is under a tree")
+  is_last_tree = ride.trees_in_sight().is_empty()
+  if not is_last_tree {
+    frame.put(left_edge + 16, 2, "Chance of falling next", ink.faint)
+  }
+
+  frame.put(left_edge, 3, "  Bough Reach  Left basket Right basket", ink.strong)
+  for index, bough in tree {
+    row = 4 + index
+    frame.put(left_edge, row, "{index + 1}", ink.faint)
+    draw_bough(edit frame, left_edge + 2, row, bough)
+    for basket in Side.all {
+      pick = Pick { bough: BoughIndex(index), basket }
+      chance = ride.balance_after(pick).chance_of_falling(ride.cards)
+      label = (if is_last_tree { "here" } else { words.fraction(chance) }).pad_start(8)
+      style = if is_last_tree or chance.falls == 0 { ink.safe } else { ink.plain }
+      column = left_edge + if basket is :left { 15 } else { 27 }
+      if pick == cursor {
+        frame.put(column, row, "[{label} ]", Style { ..style, reverse: true })
+      } else {
+        frame.put(column + 1, row, label, style)
+      }
+    }
+  }
+}
+
+fn draw_trees_ahead(edit frame: Frame, ride: Ride) {
+  for distance, tree in ride.trees_in_sight() {
+    column = left_edge + 2 + 16 * distance
+    frame.put(column, 8, if distance == 0 { "Next tree" } else { "And then" }, ink.faint)
+    for index, bough in tree { draw_bough(edit frame, column, 9 + index, bough) }
+  }
+}
+
+fn draw_bough(edit frame: Frame, column: Int, row: Int, bough: Bough) {
+  frame.put(column, row, words.apples(bough.fruit), ink.for_fruit(bough.fruit))
+  frame.put(column + if bough.reach < 0 { 6 } else { 7 }, row, words.arrow(bough.reach), ink.plain)
+}
+
+fn draw_balance(edit frame: Frame, balance: Balance, is_preview: Bool) {
+  column = left_edge + 2
+  title = if is_preview { "With this pick" } else { "Carrying" }
+  frame.put(column, 13, "{title}: {words.points(balance.points())}", ink.strong)
+  frame.put(column, 14, "Left {contents(balance.left)}", ink.plain)
+  frame.put(column + 16, 14, "Right {contents(balance.right)}", ink.plain)
+  frame.put(column, 15, "Lean {words.arrow(balance.lean)}", ink.plain)
+  frame.put(column + 16, 15, "Basket pull {words.arrow(balance.pull())}", ink.plain)
+}
+
+fn contents(basket: Fruit) -> Text {
+  if basket.golden == 0 { "{basket.red}●" } else { "{basket.red}● {basket.golden}★" }
+}

@@ -1,0 +1,36 @@
+// How the game's numbers and events are put to the player.
+import ./balance { Chance, Fruit, max_lean }
+import ./ride { Ride }
+
+// Writes a lean, a pull, a reach or a card.
+pub fn arrow(amount: Int) -> Text {
+  if amount < 0 { "←{-amount}" } else if amount > 0 { "{amount}→" } else { "0" }
+}
+
+expect [arrow(-3), arrow(0), arrow(12)] == ["←3", "0", "12→"]
+
+pub fn points(count: Int) -> Text { count.with_noun("point", "points") }
+
+pub fn fraction(chance: Chance) -> Text { "{chance.falls} in {chance.out_of}" }
+
+pub fn apples(fruit: Fruit) -> Text { "●".repeat(fruit.red) + "★".repeat(fruit.golden) }
+
+// Says what has just happened to the player, or what they have to decide.
+pub fn narrate(ride: Ride) -> Text {
+  card = ride.drawn.last() else return "You climb into the saddle. No card can throw you yet."
+  carried = points(ride.balance.points())
+  match ride.stage {
+    :picking => "{wobble(ride, card)}. Pick a bough and a basket."
+    :deciding if ride.allows(:ride_on) =>
+      "Ride on with {carried} at stake, or dismount and keep it?"
+    :deciding => "The end of the lane! Step down and store {carried}."
+    :dismounted => "You step down and store {carried}."
+    :fallen => "{wobble(ride, card)}, past {max_lean}. You fall and spill {carried}!"
+  }
+}
+
+// Shows the sum behind the wobble that has just happened.
+fn wobble(ride: Ride, card: Int) -> Text {
+  (lean, pull) = (ride.balance.lean, ride.balance.pull())
+  "Lean {arrow(lean - pull - card)} + pull {arrow(pull)} + card {arrow(card)} = {arrow(lean)}"
+}
