@@ -9,6 +9,7 @@ const left_edge = 40
 
 pub fn draw(edit frame: Frame, ride: Ride, cursor: Pick, balance: Balance) {
   if ride.stage is :picking { draw_picks(edit frame, ride, cursor) }
+  if ride.stage is :deciding { draw_decision(edit frame, ride) }
   draw_trees_ahead(edit frame, ride)
   draw_balance(edit frame, balance, is_preview: ride.stage is :picking)
 }
@@ -38,6 +39,23 @@ fn draw_picks(edit frame: Frame, ride: Ride, cursor: Pick) {
         frame.put(column + 1, row, label, style)
       }
     }
+  }
+}
+
+fn draw_decision(edit frame: Frame, ride: Ride) {
+  if ride.allows(:ride_on) {
+    chance = ride.chance_of_falling()
+    frame.put(left_edge + 2, 4, "Ride on   ", ink.strong)
+    if chance.falls == 0 {
+      frame.append("no risk of a fall", ink.safe)
+    } else {
+      frame.append("{words.fraction(chance)} to spill the baskets", ink.danger)
+    }
+  }
+
+  if ride.allows(:dismount) {
+    frame.put(left_edge + 2, 5, "Dismount  ", ink.strong)
+    frame.append("store {words.points(ride.balance.points())}", ink.plain)
   }
 }
 

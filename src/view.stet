@@ -3,6 +3,7 @@ import extra/term_ui as ui
 import extra/tui { Frame }
 import ./app { App }
 import ./board
+import ./deck_strip
 import ./ink
 import ./words
 
@@ -66,6 +67,7 @@ fn picture(state: App) -> Frame {
   var frame = Frame.new((width, height))
   draw_heading(edit frame, state)
   board.draw(edit frame, state.ride(), state.cursor, state.next_balance())
+  deck_strip.draw(edit frame, state.ride(), state.next_balance())
   frame.put(1, 22, words.narrate(state.ride()), ink.strong)
   draw_hints(edit frame, key_hints(state))
   frame

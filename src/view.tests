@@ -56,6 +56,50 @@ test "a fall is explained by its sum" {
   expect screen.contains("Stored: you 0")
 }
 
+test "the cards that would throw the rider are marked, and follow the cursor" {
+  var player = sit_down(1)
+  expect player.press("r").lines()[17..21].map(line => line.trim_end()) == [
+    " Road cards: 15 left                      Chance of falling: 5 in 15 (≈33%)",
+    "┏━━┓ ┏━━┓ ┏━━┓ ┏━━┓ ┏━━┓ ╭──╮ ╭──╮ ╭──╮      ╭──╮ ╭──╮ ╭──╮ ╭──╮ ╭──╮ ╭──╮ ╭──╮",
+    "┃←5┃ ┃←4┃ ┃←3┃ ┃←2┃ ┃←2┃ │←1│ │←1│ │ 0│   0  │1→│ │1→│ │2→│ │2→│ │3→│ │4→│ │5→│",
+    "FALL FALL FALL FALL FALL ╰──╯ ╰──╯ ╰──╯      ╰──╯ ╰──╯ ╰──╯ ╰──╯ ╰──╯ ╰──╯ ╰──╯",
+  ]
+  screen = player.press(right)
+  expect screen.contains("Chance of falling: 0 in 15 (0%)") and not screen.contains("FALL")
+}
+
+// Reads a number such as ←3 that follows `label` on the screen.
+fn number_after(screen: Str, label: Str) -> Int {
+  (_, some(rest)) = screen.cut_text(label) else panic("there's no {label}")
+  word = rest.words().first() else panic("nothing follows {label}")
+  word.replace("←", "-").replace("→", "").to_int() else panic("{word} isn't a number")
+}
+
+// Works the chance out as a player would, from nothing but the screen.
+fn expect_honest_chance(screen: Str) {
+  drift = number_after(screen, "Lean ") + number_after(screen, "Basket pull ")
+  faces = screen.lines()[19].replace("┃", "│").split_text("│").list()
+  var cards = List<Int>()
+  for at in 1..faces.size by 2 { cards.push(number_after(":{faces[at]}", ":")) }
+  falls = cards.count(card => drift + card > 5 or drift + card < -5)
+  expect screen.contains("Chance of falling: {falls} in {cards.size} (")
+  expect screen.count("FALL") == falls
+}
+
+test "the chance on the screen follows from the cards, lean and pull on the screen" (
+  seed: u64,
+  picks: [Pick; 9],
+) {
+  var player = sit_down(seed)
+  expect_honest_chance(player.press(""))
+  for pick in picks {
+    if player.press("r").contains("You fall") { return }
+    basket_key = if pick.basket is :left { left } else { right }
+    expect_honest_chance(player.press("{pick.bough + 1}{basket_key}"))
+    expect_honest_chance(player.press(" "))
+  }
+}
+
 test "on a small terminal the game waits, and q still quits" {
   var player = sit_down(1)
   player.session.resize(each((79, 24), (80, 23)))

@@ -13,6 +13,20 @@ pub fn points(count: Int) -> Text { count.with_noun("point", "points") }
 
 pub fn fraction(chance: Chance) -> Text { "{chance.falls} in {chance.out_of}" }
 
+// A percentage that had to be rounded says so.
+pub fn odds(chance: Chance) -> Text {
+  require chance.out_of > 0
+
+  percent = (200 * chance.falls + chance.out_of) / (2 * chance.out_of)
+  is_exact = percent * chance.out_of == 100 * chance.falls
+  "{fraction(chance)} ({if is_exact { "" } else { "≈" }}{percent}%)"
+}
+
+expect odds(Chance { falls: 0, out_of: 16 }) == "0 in 16 (0%)"
+expect odds(Chance { falls: 3, out_of: 12 }) == "3 in 12 (25%)"
+expect odds(Chance { falls: 1, out_of: 15 }) == "1 in 15 (≈7%)"
+expect odds(Chance { falls: 1, out_of: 12 }) == "1 in 12 (≈8%)"
+
 pub fn apples(fruit: Fruit) -> Text { "●".repeat(fruit.red) + "★".repeat(fruit.golden) }
 
 // Says what has just happened to the player, or what they have to decide.

@@ -1,0 +1,48 @@
+// The lane's road cards in a row, from the hardest left to the hardest right, and the chance of
+// falling that they add up to.
+import extra/tui { Frame, Style }
+import ./balance { Balance, Card }
+import ./ink
+import ./ride { Ride }
+import ./words
+
+const top = 17
+const card_width = 5
+
+// `balance` is the one that would meet the next card.
+pub fn draw(edit frame: Frame, ride: Ride, balance: Balance) {
+  has_next_card = not ride.is_over() and not ride.trees_in_sight().is_empty()
+  frame.put(1, top, "Road cards: {ride.cards.size} left", ink.plain)
+  if has_next_card {
+    chance = balance.chance_of_falling(ride.cards)
+    style = if chance.falls == 0 { ink.safe } else { ink.danger }
+    frame.put(42, top, "Chance of falling: {words.odds(chance)}", style)
+  }
+
+  // A used card keeps its place, so that the others don't shift.
+  slots = ride.drawn.map(card => (card, true)) + ride.cards.map(card => (card, false))
+  for index, (card, is_used) in slots.sorted() {
+    column = index * card_width
+    if is_used {
+      frame.put(column + 1, top + 2, words.arrow(card).pad_start(2), Style {
+        dim: true,
+        strike: true,
+      })
+    } else {
+      draw_card(edit frame, column, card, is_fatal: has_next_card and balance.is_toppled_by(card))
+    }
+  }
+}
+
+fn draw_card(edit frame: Frame, column: Int, card: Card, is_fatal: Bool) {
+  face = words.arrow(card).pad_start(2)
+  lines: List<Text> = if is_fatal {
+    ["┏━━┓", "┃{face}┃", "FALL"]
+  } else {
+    ["╭──╮", "│{face}│", "╰──╯"]
+  }
+
+  for row, line in lines {
+    frame.put(column, top + 1 + row, line, if is_fatal { ink.danger } else { ink.plain })
+  }
+}
