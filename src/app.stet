@@ -3,20 +3,25 @@ import ./balance { Balance, Side }
 import ./game { Game }
 import ./orchard
 import ./ride { BoughIndex, Move, Pick, Ride }
+import ./rival
 
 const first_cursor = Pick { bough: 1, basket: :left }
 
 pub type App {
   pub readonly seed: u64,
   pub readonly game: Game,
-  // The pick that's being considered.
+  // The pick that the rider on the screen is considering.
   pub readonly cursor: Pick = first_cursor,
+  // The screen stays on the end of the player's ride until they ask for the rival's.
+  pub readonly is_rival_shown: Bool = false,
 }
 
 pub fn App.new(seed: u64) -> App { App { seed, game: Game.new(orchard.plant(seed)) } }
 
 // The ride that's on the screen.
-pub fn App.ride(self) -> read Ride { @game.you.ride }
+pub fn App.ride(self) -> read Ride {
+  if @is_rival_shown { @game.rival.ride } else { @game.you.ride }
+}
 
 // The balance that would meet the next card, which includes the pick that's being considered.
 pub fn App.next_balance(self) -> Balance {
@@ -38,3 +43,29 @@ pub fn App.point_at_bough(edit self, index: Int) {
 }
 
 pub fn App.point_at_basket(edit self, basket: Side) { @cursor.basket = basket }
+
+pub fn App.is_rival_riding(self) -> Bool { @is_rival_shown and @game.turn() is :rivals }
+
+pub fn App.move_rival(edit self) {
+  require @game.turn() is :rivals
+
+  @game.move_rival()
+  ride = @game.rival.ride
+  if ride.stage is :picking and rival.choose(ride) is :pick(pick) { @cursor = pick }
+}
+
+// Goes on from a finished ride: to the rival's ride, to the end of that, and to the next lane.
+pub fn App.go_on(edit self) {
+  require @game.turn() is :rivals | :lane_over
+
+  if @game.turn() is :lane_over {
+    @game.next_lane()
+    (@cursor, @is_rival_shown) = (first_cursor, false)
+  } else if @is_rival_shown {
+    while @game.turn() is :rivals { @game.move_rival() }
+  } else {
+    @is_rival_shown = true
+  }
+}
+
+pub fn App.start_another_game(edit self) { self = App.new(@seed +% 1) }

@@ -5,10 +5,12 @@ import ./app { App }
 import ./board
 import ./deck_strip
 import ./ink
+import ./scoreboard
 import ./words
 
 const width = 80
 const height = 24
+const rival_pace = 800ms
 
 // This runs again after every key or timer, so it changes the state only inside a handler.
 pub fn show(edit state: App) {
@@ -29,6 +31,9 @@ fn handle_keys(edit state: App) {
   if state.can_play(:pick(state.cursor)) { handle_picking_keys(edit state) }
   if state.can_play(:ride_on) and ui.is_pressed(:char('r')) { state.play(:ride_on) }
   if state.can_play(:dismount) and ui.is_pressed(:char('d')) { state.play(:dismount) }
+  if state.game.turn() is :rivals | :lane_over and is_confirmed() { state.go_on() }
+  if state.is_rival_riding() and ui.every("rival", rival_pace) { state.move_rival() }
+  if state.game.turn() is :game_over and ui.is_pressed(:char('n')) { state.start_another_game() }
 }
 
 fn handle_picking_keys(edit state: App) {
@@ -54,6 +59,13 @@ fn key_hints(state: App) -> List<(Text, Text)> {
 
   if state.can_play(:ride_on) { hints.push(("r", "ride on")) }
   if state.can_play(:dismount) { hints.push(("d", "dismount")) }
+  match state.game.turn() {
+    :yours => {}
+    :rivals => hints.push(("space", if state.is_rival_shown { "skip" } else { "watch the rival" }))
+    :lane_over => hints.push(("space", "next lane"))
+    :game_over => hints.push(("n", "new game"))
+  }
+
   hints + [("q", "quit")]
 }
 
@@ -66,11 +78,21 @@ fn draw_centered(edit frame: Frame, inner: Frame) {
 fn picture(state: App) -> Frame {
   var frame = Frame.new((width, height))
   draw_heading(edit frame, state)
-  board.draw(edit frame, state.ride(), state.cursor, state.next_balance())
+  if state.game.turn() is :lane_over | :game_over {
+    scoreboard.draw(edit frame, state.game, state.seed)
+  } else {
+    board.draw(edit frame, state.ride(), state.cursor, state.next_balance())
+  }
+
   deck_strip.draw(edit frame, state.ride(), state.next_balance())
-  frame.put(1, 22, words.narrate(state.ride()), ink.strong)
+  if state.game.turn() is :game_over { frame.put(1, 21, words.verdict(state.game), ink.gold) }
+  frame.put(1, 22, narration(state), ink.strong)
   draw_hints(edit frame, key_hints(state))
   frame
+}
+
+fn narration(state: App) -> Text {
+  if state.is_rival_shown { words.narrate_rival(state.ride()) } else { words.narrate(state.ride()) }
 }
 
 fn draw_heading(edit frame: Frame, state: App) {

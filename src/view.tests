@@ -100,6 +100,55 @@ test "the chance on the screen follows from the cards, lean and pull on the scre
   }
 }
 
+test "the rival waits for space, and then rides at a pace that can be followed" {
+  var player = sit_down(1)
+  player.press("r1 d")
+  player.session.advance(1m)
+  expect player.press("").contains("You step down")
+    and player.state.game.rival.ride.drawn.is_empty()
+  expect player.press(" ").contains("The rival sets off")
+
+  // The cursor shows the pick that it goes on to make.
+  player.session.advance(rival_pace)
+  expect player.press("").contains("The rival reaches up")
+  shown = player.state.next_balance()
+  player.session.advance(rival_pace)
+  expect player.press("").contains("The rival has") and player.state.ride().balance == shown
+}
+
+test "watching the rival and skipping its ride end the same way, whatever keys are tried" {
+  var watcher = sit_down(1), skipper = sit_down(1)
+  watcher.press("r1 d ")
+  for _ in 0..30 {
+    watcher.session.advance(rival_pace)
+    watcher.press("3rdn{right}")
+  }
+
+  expect skipper.press("r1 d  ").contains("next lane") and skipper.state.game == watcher.state.game
+}
+
+test "five lanes end in a verdict, and n starts a game on other lanes" {
+  var player = sit_down(1)
+  screen = player.press("r3 d   ".repeat(5))
+  rivals = player.state.game.rivals_store()
+  expect screen.contains("The rival wins, {rivals} to 5") and screen.contains("Seed 1")
+  expect screen.contains("Cider Cobbles    1 ♣1")
+  expect player.press("n").contains("Stored: you 0, rival 0") and player.state == App.new(2)
+}
+
+test "no keys take anything out of the store, until a new game" (seed: u64, choices: [u8; 150]) {
+  var player = sit_down(seed)
+  player.press("")
+  for choice in choices {
+    before = player.state
+    events = player.session.active_events().filter(event => event is not :key(:char('q'), _))
+    player.session.send_event(events[choice % events.size])
+    player.press("")
+    expect player.state.seed != before.seed
+      or player.state.game.your_store() >= before.game.your_store()
+  }
+}
+
 test "on a small terminal the game waits, and q still quits" {
   var player = sit_down(1)
   player.session.resize(each((79, 24), (80, 23)))

@@ -1,5 +1,6 @@
 // How the game's numbers and events are put to the player.
 import ./balance { Chance, Fruit, max_lean }
+import ./game { Game }
 import ./ride { Ride }
 
 // Writes a lean, a pull, a reach or a card.
@@ -41,6 +42,30 @@ pub fn narrate(ride: Ride) -> Text {
     :dismounted => "You step down and store {carried}."
     :fallen => "{wobble(ride, card)}, past {max_lean}. You fall and spill {carried}!"
   }
+}
+
+pub fn narrate_rival(ride: Ride) -> Text {
+  card = ride.drawn.last() else return "The rival sets off down the same lane."
+  carried = points(ride.balance.points())
+  match ride.stage {
+    :picking => "{wobble(ride, card)}. The rival reaches up."
+    :deciding => "The rival has {carried} in the baskets."
+    :dismounted => "The rival steps down and stores {carried}."
+    :fallen => "{wobble(ride, card)}. The rival falls and spills {carried}!"
+  }
+}
+
+pub fn verdict(game: Game) -> Text {
+  (yours, rivals) = (game.your_store(), game.rivals_store())
+  if yours > rivals {
+    return "You win, {yours} to {rivals}! The cider's on the rival."
+  }
+
+  if yours < rivals {
+    return "The rival wins, {rivals} to {yours}, and tips his hat."
+  }
+
+  "A dead heat, at {yours} each."
 }
 
 // Shows the sum behind the wobble that has just happened.
