@@ -5,6 +5,7 @@ import ./app { App }
 import ./board
 import ./deck_strip
 import ./ink
+import ./scene
 import ./scoreboard
 import ./words
 
@@ -78,6 +79,8 @@ fn draw_centered(edit frame: Frame, inner: Frame) {
 fn picture(state: App) -> Frame {
   var frame = Frame.new((width, height))
   draw_heading(edit frame, state)
+  coat = if state.is_rival_shown { ink.rivals_coat } else { ink.your_coat }
+  frame.put_frame(0, 1, scene.picture(state.ride(), state.cursor, coat))
   if state.game.turn() is :lane_over | :game_over {
     scoreboard.draw(edit frame, state.game, state.seed)
   } else {

@@ -1,0 +1,43 @@
+import ./balance { Card, Fruit }
+import ./ride { Tree }
+
+const apple_tree: Tree = [
+  Bough { reach: 4, fruit: Fruit { golden: 1 } },
+  Bough { reach: -2, fruit: Fruit { red: 4 } },
+  Bough { reach: 0, fruit: Fruit { red: 1 } },
+]
+
+const middle_left = Pick { bough: 1, basket: :left }
+
+fn ride_after(card: Card) -> Ride {
+  var ride = Ride.new([apple_tree, apple_tree], [card, -5])
+  ride.wobble(card)
+  ride
+}
+
+fn text_of(ride: Ride) -> Text { picture(ride, middle_left, ink.your_coat).text() }
+
+// Returns the column where this text starts, on the first row that has it.
+fn column_of(screen: Str, text: Str) -> Int {
+  line = screen.lines().first_where(row => row.contains(text)) else panic("there's no {text}")
+  line.cut_text(text).0.char_count()
+}
+
+test "each bough hangs on the side of its reach, wherever the rider leans" {
+  screen = text_of(ride_after(each(-5, 0, 5)))
+  expect column_of(screen, "1★") > columns / 2 and column_of(screen, "2●●●●") < columns / 2
+}
+
+test "picked fruit leaves the tree for its basket" {
+  var ride = ride_after(0)
+  ride.pick(middle_left)
+  screen = text_of(ride)
+  expect column_of(screen, "╰─4─╯") < column_of(screen, "╰─0─╯") and not screen.contains("★")
+}
+
+test "a fall scatters every apple" {
+  var ride = ride_after(0)
+  ride.pick(middle_left)
+  ride.wobble(-5)
+  expect text_of(ride).count("●") == 4 and not text_of(ride).contains("╰")
+}
