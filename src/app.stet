@@ -4,6 +4,7 @@ import ./game { Game }
 import ./orchard
 import ./ride { BoughIndex, Move, Pick, Ride }
 import ./rival
+import ./sway { Sway }
 
 const first_cursor = Pick { bough: 1, basket: :left }
 
@@ -14,6 +15,7 @@ pub type App {
   pub readonly cursor: Pick = first_cursor,
   // The screen stays on the end of the player's ride until they ask for the rival's.
   pub readonly is_rival_shown: Bool = false,
+  pub sway: Sway = Sway {},
 }
 
 pub fn App.new(seed: u64) -> App { App { seed, game: Game.new(orchard.plant(seed)) } }
@@ -60,11 +62,11 @@ pub fn App.go_on(edit self) {
 
   if @game.turn() is :lane_over {
     @game.next_lane()
-    (@cursor, @is_rival_shown) = (first_cursor, false)
+    (@cursor, @is_rival_shown, @sway) = (first_cursor, false, Sway {})
   } else if @is_rival_shown {
     while @game.turn() is :rivals { @game.move_rival() }
   } else {
-    @is_rival_shown = true
+    (@is_rival_shown, @sway) = (true, Sway {})
   }
 }
 

@@ -11,16 +11,17 @@ const columns = 39
 const rows = 16
 const road = Point { x: 39.0, y: 59.0 }
 const radians_per_lean = 0.08
+const spilling_tilt = 1.0
 const fallen_tilt = 1.6
 
 const leaves = Style { color: :green }
 const bark = Style { color: :yellow, dim: true }
 
-pub fn picture(ride: Ride, cursor: Pick, coat: Style) -> Frame {
+pub fn picture(ride: Ride, cursor: Pick, tilt: F64, coat: Style) -> Frame {
   var frame = Frame.new((columns, rows))
   draw_orchard(edit frame, ride.drawn.size)
 
-  pose = pose_at(tilt_of(ride))
+  pose = pose_at(tilt)
   boughs = boughs_in_reach(ride)
   for index, bough in boughs { draw_branch(edit frame, fruit_place(index, bough)) }
   bicycle.draw(edit frame, pose)
@@ -31,7 +32,7 @@ pub fn picture(ride: Ride, cursor: Pick, coat: Style) -> Frame {
     bicycle.draw_rider(edit frame, pose, target, coat)
   }
 
-  if ride.stage is :fallen {
+  if ride.stage is :fallen and tilt.abs() > spilling_tilt {
     draw_spill(edit frame, ride)
   } else {
     bicycle.draw_baskets(edit frame, pose, ride.balance)
@@ -45,7 +46,8 @@ fn boughs_in_reach(ride: Ride) -> List<Bough> {
   if ride.stage is :picking and ride.tree() is some(tree) { copy tree[..] } else { [] }
 }
 
-fn tilt_of(ride: Ride) -> F64 {
+// The tilt that the bicycle settles at.
+pub fn resting_tilt(ride: Ride) -> F64 {
   match ride.stage {
     :picking | :deciding => F64(ride.balance.lean) * radians_per_lean
     :dismounted => 0.0

@@ -15,7 +15,9 @@ fn ride_after(card: Card) -> Ride {
   ride
 }
 
-fn text_of(ride: Ride) -> Text { picture(ride, middle_left, ink.your_coat).text() }
+fn text_of(ride: Ride) -> Text {
+  picture(ride, middle_left, resting_tilt(ride), ink.your_coat).text()
+}
 
 // Returns the column where this text starts, on the first row that has it.
 fn column_of(screen: Str, text: Str) -> Int {

@@ -7,6 +7,7 @@ import ./deck_strip
 import ./ink
 import ./scene
 import ./scoreboard
+import ./sway
 import ./words
 
 const width = 80
@@ -21,6 +22,7 @@ pub fn show(edit state: App) {
       ui.text("Please make the terminal at least {width} by {height}, or press q to quit.")
     } else {
       handle_keys(edit state)
+      animate(edit state)
       ui.canvas((edit frame) => draw_centered(edit frame, picture(state)))
     }
   })
@@ -52,6 +54,12 @@ fn handle_picking_keys(edit state: App) {
 // Neither key ever rides on, so pressing one twice risks nothing.
 fn is_confirmed() -> Bool { ui.is_pressed(:char(' ')) or ui.is_pressed(:enter) }
 
+// The timer stops once the bicycle is still.
+fn animate(edit state: App) {
+  target = scene.resting_tilt(state.ride())
+  if not state.sway.is_at_rest(target) and ui.every("sway", sway.tick) { state.sway.step(target) }
+}
+
 fn key_hints(state: App) -> List<(Text, Text)> {
   var hints = List<(Text, Text)>()
   if state.can_play(:pick(state.cursor)) {
@@ -80,7 +88,7 @@ fn picture(state: App) -> Frame {
   var frame = Frame.new((width, height))
   draw_heading(edit frame, state)
   coat = if state.is_rival_shown { ink.rivals_coat } else { ink.your_coat }
-  frame.put_frame(0, 1, scene.picture(state.ride(), state.cursor, coat))
+  frame.put_frame(0, 1, scene.picture(state.ride(), state.cursor, state.sway.tilt, coat))
   if state.game.turn() is :lane_over | :game_over {
     scoreboard.draw(edit frame, state.game, state.seed)
   } else {

@@ -149,6 +149,18 @@ test "no keys take anything out of the store, until a new game" (seed: u64, choi
   }
 }
 
+test "the bicycle sways to its new lean, and then nothing is left running" {
+  var player = sit_down(1)
+  before = player.press("r ")
+  for _ in 0..30 {
+    player.session.advance(sway.tick)
+    player.press("")
+  }
+
+  expect player.press("") != before and player.state.sway.tilt < 0.0
+  expect player.session.next_timeout() is none
+}
+
 test "on a small terminal the game waits, and q still quits" {
   var player = sit_down(1)
   player.session.resize(each((79, 24), (80, 23)))
