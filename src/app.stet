@@ -15,6 +15,7 @@ pub type App {
   pub readonly cursor: Pick = first_cursor,
   // The screen stays on the end of the player's ride until they ask for the rival's.
   pub readonly is_rival_shown: Bool = false,
+  pub are_rules_shown: Bool = false,
   pub sway: Sway = Sway {},
 }
 

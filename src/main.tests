@@ -13,10 +13,25 @@ with Env = FakeEnv.new(),
 test "q quits, and the terminal is put back" {
   // If the q were lost, the program would rightly keep running.
   run_as_written()
-  Stdin.after(1s, "r")
+  Stdin.after(1s, " r")
   Stdin.after(2s, "q")
   expect main() == 0 and Terminal.mode is :normal
   expect Stdout.out.contains("Pick a bough")
+}
+
+test "it opens on the rules, and --seed chooses the lanes" {
+  run_as_written()
+  Env.arguments = ["--seed", "1"]
+  Stdin.after(1s, " r")
+  Stdin.after(2s, "q")
+  expect main() == 0 and Stdout.out.contains("APPLES FROM A HIGH WHEELER")
+  expect Stdout.out.contains("Chance of falling: 5 in 15")
+}
+
+test "a seed that isn't a whole number from 0 up is refused" {
+  run_as_written()
+  Env.arguments = ["--seed", each("-1", "pippin", "18446744073709551616")]
+  expect main() == 2
 }
 
 test "Ctrl-C isn't a success" {

@@ -5,6 +5,7 @@ import ./app { App }
 import ./board
 import ./deck_strip
 import ./ink
+import ./rules_page
 import ./scene
 import ./scoreboard
 import ./sway
@@ -20,6 +21,12 @@ pub fn show(edit state: App) {
     if columns < width or rows < height {
       // The game's keys are off, so that nobody rides on without seeing the chance.
       ui.text("Please make the terminal at least {width} by {height}, or press q to quit.")
+    } else if state.are_rules_shown {
+      if is_confirmed() or ui.is_pressed(:char('?')) or ui.is_pressed(:escape) {
+        state.are_rules_shown = false
+      }
+
+      ui.canvas((edit frame) => draw_centered(edit frame, rules_picture(state)))
     } else {
       handle_keys(edit state)
       animate(edit state)
@@ -31,6 +38,7 @@ pub fn show(edit state: App) {
 }
 
 fn handle_keys(edit state: App) {
+  if ui.is_pressed(:char('?')) { state.are_rules_shown = true }
   if state.can_play(:pick(state.cursor)) { handle_picking_keys(edit state) }
   if state.can_play(:ride_on) and ui.is_pressed(:char('r')) { state.play(:ride_on) }
   if state.can_play(:dismount) and ui.is_pressed(:char('d')) { state.play(:dismount) }
@@ -75,7 +83,7 @@ fn key_hints(state: App) -> List<(Text, Text)> {
     :game_over => hints.push(("n", "new game"))
   }
 
-  hints + [("q", "quit")]
+  hints + [("?", "rules"), ("q", "quit")]
 }
 
 fn draw_centered(edit frame: Frame, inner: Frame) {
@@ -87,8 +95,7 @@ fn draw_centered(edit frame: Frame, inner: Frame) {
 fn picture(state: App) -> Frame {
   var frame = Frame.new((width, height))
   draw_heading(edit frame, state)
-  coat = if state.is_rival_shown { ink.rivals_coat } else { ink.your_coat }
-  frame.put_frame(0, 1, scene.picture(state.ride(), state.cursor, state.sway.tilt, coat))
+  draw_scene(edit frame, state)
   if state.game.turn() is :lane_over | :game_over {
     scoreboard.draw(edit frame, state.game, state.seed)
   } else {
@@ -100,6 +107,19 @@ fn picture(state: App) -> Frame {
   frame.put(1, 22, narration(state), ink.strong)
   draw_hints(edit frame, key_hints(state))
   frame
+}
+
+fn rules_picture(state: App) -> Frame {
+  var frame = Frame.new((width, height))
+  draw_scene(edit frame, state)
+  rules_page.draw(edit frame)
+  draw_hints(edit frame, [("space", "play"), ("q", "quit")])
+  frame
+}
+
+fn draw_scene(edit frame: Frame, state: App) {
+  coat = if state.is_rival_shown { ink.rivals_coat } else { ink.your_coat }
+  frame.put_frame(0, 1, scene.picture(state.ride(), state.cursor, state.sway.tilt, coat))
 }
 
 fn narration(state: App) -> Text {

@@ -161,6 +161,13 @@ test "the bicycle sways to its new lean, and then nothing is left running" {
   expect player.session.next_timeout() is none
 }
 
+test "the rules can be read in the middle of a turn, and the game waits" {
+  var player = sit_down(1)
+  before = player.press("r")
+  expect player.press("?1rd").contains("Past 5 either way, you fall.")
+  expect player.press(each(" ", "?")) == before
+}
+
 test "on a small terminal the game waits, and q still quits" {
   var player = sit_down(1)
   player.session.resize(each((79, 24), (80, 23)))

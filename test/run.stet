@@ -28,10 +28,10 @@ fn main() {
   :started(child) = exec.start(program, options) else panic("it didn't start")
   terminal = Exec.stream(child, :input) else panic("it has no terminal")
   var screen = tui.Pane.new(80, 24, 0)
-  wait_for(terminal, edit screen, "Pippin Walk")
+  wait_for(terminal, edit screen, "HIGH WHEELER")
 
   // Whatever the seed, the first card is safe and the lowest bough has one apple.
-  terminal.add("r3 d".bytes)
+  terminal.add(" r3 d".bytes)
   wait_for(terminal, edit screen, "Stored: you 1")
   terminal.add("q".bytes)
 
