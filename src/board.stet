@@ -2,16 +2,28 @@
 import extra/tui { Frame, Style }
 import ./balance { Balance, Bough, Fruit, Side }
 import ./ink
-import ./ride { BoughIndex, Pick, Ride }
+import ./ride { BoughIndex, Pick, Ride, Stage }
 import ./words
 
 const left_edge = 40
 
 pub fn draw(edit frame: Frame, ride: Ride, cursor: Pick, balance: Balance) {
-  if ride.stage is :picking { draw_picks(edit frame, ride, cursor) }
-  if ride.stage is :deciding { draw_decision(edit frame, ride) }
+  match ride.stage {
+    :picking => draw_picks(edit frame, ride, cursor)
+    :deciding => draw_decision(edit frame, ride)
+    :dismounted => frame.put(left_edge + 2, 4, "Safely down.", ink.safe)
+    :fallen => frame.put(left_edge + 2, 4, "Over you go! Your store is safe.", ink.danger)
+  }
+
   draw_trees_ahead(edit frame, ride)
-  draw_balance(edit frame, balance, is_preview: ride.stage is :picking)
+  draw_balance(edit frame, balance, balance_title(ride.stage))
+}
+
+table balance_title(stage: Stage) -> Str {
+  :picking    => "With this pick"
+  :deciding   => "Carrying"
+  :dismounted => "Stored"
+  :fallen     => "Spilled"
 }
 
 // Each cell has the chance of falling at the next card, if that pick is made.
@@ -72,9 +84,8 @@ fn draw_bough(edit frame: Frame, column: Int, row: Int, bough: Bough) {
   frame.put(column + if bough.reach < 0 { 6 } else { 7 }, row, words.arrow(bough.reach), ink.plain)
 }
 
-fn draw_balance(edit frame: Frame, balance: Balance, is_preview: Bool) {
+fn draw_balance(edit frame: Frame, balance: Balance, title: Str) {
   column = left_edge + 2
-  title = if is_preview { "With this pick" } else { "Carrying" }
   frame.put(column, 13, "{title}: {words.points(balance.points())}", ink.strong)
   frame.put(column, 14, "Left {contents(balance.left)}", ink.plain)
   frame.put(column + 16, 14, "Right {contents(balance.right)}", ink.plain)

@@ -12,7 +12,7 @@ const card_width = 5
 // `balance` is the one that would meet the next card.
 pub fn draw(edit frame: Frame, ride: Ride, balance: Balance) {
   has_next_card = not ride.is_over() and not ride.trees_in_sight().is_empty()
-  frame.put(1, top, "Road cards: {ride.cards.size} left", ink.plain)
+  frame.put(1, top, "Road cards remaining: {ride.cards.size}", ink.plain)
   if has_next_card {
     chance = balance.chance_of_falling(ride.cards)
     style = if chance.falls == 0 { ink.safe } else { ink.danger }

@@ -53,13 +53,13 @@ test "a fall is explained by its sum" {
   var player = sit_down(1)
   screen = player.press("r r1 r")
   expect screen.contains("Lean ←4 + pull ←5 + card 1→ = ←8, past 5. You fall and spill 5 points!")
-  expect screen.contains("Stored: you 0")
+  expect screen.contains("Stored: you 0") and screen.contains("Spilled: 5 points")
 }
 
 test "the cards that would throw the rider are marked, and follow the cursor" {
   var player = sit_down(1)
   expect player.press("r").lines()[17..21].map(line => line.trim_end()) == [
-    " Road cards: 15 left                      Chance of falling: 5 in 15 (≈33%)",
+    " Road cards remaining: 15                 Chance of falling: 5 in 15 (≈33%)",
     "┏━━┓ ┏━━┓ ┏━━┓ ┏━━┓ ┏━━┓ ╭──╮ ╭──╮ ╭──╮      ╭──╮ ╭──╮ ╭──╮ ╭──╮ ╭──╮ ╭──╮ ╭──╮",
     "┃←5┃ ┃←4┃ ┃←3┃ ┃←2┃ ┃←2┃ │←1│ │←1│ │ 0│   0  │1→│ │1→│ │2→│ │2→│ │3→│ │4→│ │5→│",
     "FALL FALL FALL FALL FALL ╰──╯ ╰──╯ ╰──╯      ╰──╯ ╰──╯ ╰──╯ ╰──╯ ╰──╯ ╰──╯ ╰──╯",
