@@ -1,6 +1,4 @@
-// Types into the built program, PROGRAM, on a terminal of its own, and checks what it draws.
-//
-// Keep this to starting, a key or two and quitting. Test whole screens with a ui.Session.
+// Plays a whole game on the built program, PROGRAM, on a terminal of its own.
 import exec
 import net
 import settings
@@ -33,6 +31,13 @@ fn main() {
   // Whatever the seed, the first card is safe and the lowest bough has one apple.
   terminal.add(" r3 d".bytes)
   wait_for(terminal, edit screen, "Stored: you 1")
+
+  // The rival rides the first lane by the real clock, and its other rides are skipped.
+  terminal.add(" ".bytes)
+  wait_for(terminal, edit screen, "next lane")
+  terminal.add(" r3 d  ".repeat(4).bytes)
+  wait_for(terminal, edit screen, "Stored: you 5")
+  wait_for(terminal, edit screen, "new game")
   terminal.add("q".bytes)
 
   // Read to the end, since it can't end while the terminal's buffer is full.

@@ -1,0 +1,30 @@
+// These tests look at the screen for lanes that are rigged, which only this module can set up.
+import extra/term_ui as ui
+import ./balance { Bough, Card, Fruit }
+import ./lane { Lane }
+import ./view
+
+fn screen_after(keys: Str, deck: [Card]) -> Text {
+  tree = [Bough { reach: 0, fruit: Fruit { red: 5 } }; 3]
+  rigged = Lane.new("Test Lane", List.filled(10, tree), deck)
+  var app = App { seed: 0, game: Game.new([rigged]) }, session = ui.Session.new((80, 24))
+  session.send_keys(keys)
+  session.render((edit provider) => with ui.View = edit provider { view.show(edit app) }).text()
+}
+
+test "the screen is the same however the cards that remain are ordered" (deck: [Card; 16]) {
+  (keys, drawn) = each(("", 0), ("r", 1), ("r ", 1), ("r r", 2), ("r d", 1))
+  var reordered = deck
+  reordered[drawn..].reverse()
+  expect screen_after(keys, deck) == screen_after(keys, reordered)
+}
+
+test "the heaviest load can be carried to the last tree, where no chance is shown" {
+  deck: List<Card> = [0, 5, 0, 5, 0, 5, 0, 5, 0, 5]
+  to_last_tree = "r\x1b[D r\x1b[C ".repeat(4) + "r\x1b[D r\x1b[C"
+  screen = screen_after(to_last_tree, deck)
+  expect screen.contains("Tree 10/10") and screen.contains("With this pick: 50 points")
+  expect not screen.contains("Chance") and not screen.contains("FALL")
+  expect screen_after("{to_last_tree} r", deck).contains("The end of the lane!")
+  expect screen_after("{to_last_tree} rd", deck).contains("Stored: you 50")
+}
