@@ -14,6 +14,7 @@ pub fn Lane.new(name: Str, trees: [Tree], deck: [Card]) -> Lane {
 }
 
 pub type Attempt { pub readonly lane: Lane, pub readonly ride: Ride, face_down: List<Card> }
+  claim @ride.has_trees(@lane.trees)
   // Each of the lane's cards is either drawn or face down, and they come up in the lane's order.
   claim @ride.drawn + @face_down == @lane.deck
   // The cards that the rider takes to be remaining are the ones that really are.
@@ -34,6 +35,12 @@ pub fn Attempt.play(edit self, move: Move) {
       and (@ride.stage is :fallen) == topples(old @ride.balance, old @face_down[0])
   } else {
     @ride.drawn == old @ride.drawn and @ride.stage is not :fallen
+  }
+
+  claim if move is :pick(pick) {
+    @ride.balance == (old @ride).balance_after(pick)
+  } else {
+    @ride.balance.left == old @ride.balance.left and @ride.balance.right == old @ride.balance.right
   }
 
   claim @ride.stored() == if move is :dismount { old @ride.balance.points() } else { 0 }

@@ -31,6 +31,8 @@ pub fn Ride.new(trees: [Tree], deck: [Card]) -> Ride {
   Ride { trees: copy trees, cards: deck.sorted() }
 }
 
+pub spec fn Ride.has_trees(self, trees: [Tree]) -> Bool { @trees == trees }
+
 pub fn Ride.tree_count(self) -> Size { @trees.size }
 
 // Returns the tree that the rider is under, or none before the first card.
