@@ -11,3 +11,15 @@
 4. A road card that I've drawn stays out until the lane ends.
 5. My lean carries over into the next wobble, and every apple that I pick weighs on the side where I put it.
 6. The rival rides the same lanes as I do, with the same trees, the same cards and the same rules.
+
+## Other rules that a player would notice
+- A lane starts upright with empty baskets, so its first card is always safe. You can't dismount before it.
+- You have to pick at every tree, and all of a bough's fruit goes into one basket.
+- Dismounting is always safe, however far you lean. At the last tree it's the only move, and no chance is shown.
+- The five lanes always have the same names and cards, and two of them slope to one side. The seed decides the trees and the shuffles.
+- Trees bear more further down a lane, and the first three have no golden apples.
+- Both riders see two trees ahead. The rival plays for the most points on average over those, and ignores the score.
+- The chance is shown as a fraction of the remaining cards, and its percentage has ≈ if it was rounded.
+- Equal stores are a dead heat. The last screen shows the game's seed, and `n` plays the next seed.
+- On a terminal under 80 by 24, and while the rules are open, the game waits.
+- Nothing is saved, and `q` quits without asking.
