@@ -1,7 +1,7 @@
 // These tests look at the screen for lanes that are rigged, which only this module can set up.
 import extra/term_ui as ui
 import ./balance { Bough, Card, Fruit }
-import ./lane { Lane }
+import ./lane { Attempt, Lane }
 import ./view
 
 fn screen_after(keys: Str, deck: [Card]) -> Text {
@@ -27,4 +27,42 @@ test "the heaviest load can be carried to the last tree, where no chance is show
   expect not screen.contains("Chance") and not screen.contains("FALL")
   expect screen_after("{to_last_tree} r", deck).contains("The end of the lane!")
   expect screen_after("{to_last_tree} rd", deck).contains("Stored: you 50")
+}
+
+const all_picks: List<Pick> = [
+  Pick { bough: 0, basket: :left },
+  Pick { bough: 0, basket: :right },
+  Pick { bough: 1, basket: :left },
+  Pick { bough: 1, basket: :right },
+  Pick { bough: 2, basket: :left },
+  Pick { bough: 2, basket: :right },
+]
+
+// Takes the safest picks and never stops by choice, so as to see more cards than the rival will.
+fn App.ride_far(edit self) {
+  while @can_play(:ride_on) {
+    @play(:ride_on)
+    ride = @ride()
+    if ride.is_over() { return }
+    safest = all_picks.min_by(pick => ride.balance_after(pick).chance_of_falling(ride.cards).falls)
+    @play(:pick(safest else panic("there are picks")))
+  }
+
+  @play(:dismount)
+}
+
+test "watched or skipped, the rival rides as it would alone, whatever the player's ride showed" {
+  var watched = App.new(u64(each(0..30)))
+  var alone = Attempt.new(watched.game.lanes[0])
+  watched.ride_far()
+  watched.go_on()
+  var skipped = copy watched
+  skipped.go_on()
+  while not alone.ride.is_over() {
+    alone.play(rival.choose(alone.ride))
+    watched.move_rival()
+    expect watched.ride() == alone.ride
+  }
+
+  expect skipped.ride() == alone.ride
 }

@@ -21,6 +21,8 @@ pub type Game {
   claim @you.lane == @lanes[@past.size] and @rival.lane == @you.lane
   // The rival's ride would show the player the deck, so it waits until theirs is over.
   claim @you.ride.is_over() or @rival.ride.drawn.is_empty()
+  // The player's ride shows the deck's order, so the rival rides as if it had never taken place.
+  claim @rival == rival.alone_on(@rival.lane, @rival.ride.moves_made())
 
 pub fn Game.new(lanes: [Lane]) -> Game {
   require not lanes.is_empty()
@@ -70,6 +72,7 @@ pub fn Game.move_rival(edit self) {
   require @turn() is :rivals
   claim @your_store() == (old self).your_store()
   claim @rivals_store() >= (old self).rivals_store()
+  claim @rival == (old @rival).after(rival.choose(old @rival.ride))
 
   rival.take_turn(edit @rival)
 }
@@ -82,4 +85,15 @@ pub fn Game.next_lane(edit self) {
   @past.push(@current_result())
   @you = Attempt.new(@lanes[@past.size])
   @rival = @you
+}
+
+// However the player rode a lane, the rival's ride down it ends the same way.
+pub proof fn rival_ignores_the_player(a: Game, b: Game) {
+  require a.you.lane == b.you.lane, a.rival.ride.is_over(), b.rival.ride.is_over()
+  claim a.rival.ride == b.rival.ride
+
+  (in_a, in_b) = (a.rival.ride.moves_made(), b.rival.ride.moves_made())
+  if in_a != in_b {
+    rival.ends_once(a.you.lane, min(in_a, in_b), max(in_a, in_b))
+  }
 }

@@ -52,6 +52,15 @@ pub fn Attempt.play(edit self, move: Move) {
   }
 }
 
+// Returns the attempt that a move would leave.
+pub fn Attempt.after(self, move: Move) -> Attempt {
+  require @ride.allows(move)
+
+  var next = self
+  next.play(move)
+  next
+}
+
 // The chance counts exactly the face-down cards that would make `play` end in a fall.
 pub proof fn chance_is_exact(attempt: Attempt) {
   claim attempt.ride.chance_of_falling().out_of == attempt.face_down.size

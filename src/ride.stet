@@ -33,6 +33,15 @@ pub fn Ride.new(trees: [Tree], deck: [Card]) -> Ride {
 
 pub spec fn Ride.has_trees(self, trees: [Tree]) -> Bool { @trees == trees }
 
+// A rider makes two moves at each tree, which are to ride to it and to pick.
+pub spec fn Ride.moves_made(self) -> Int {
+  match @stage {
+    :picking | :fallen => 2 * @drawn.size - 1
+    :deciding => 2 * @drawn.size
+    :dismounted => 2 * @drawn.size + 1
+  }
+}
+
 pub fn Ride.tree_count(self) -> Size { @trees.size }
 
 // Returns the tree that the rider is under, or none before the first card.

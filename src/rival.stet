@@ -1,14 +1,37 @@
 // The computer rider. It makes whichever move stores the most points on average, over every way
 // that the remaining cards could come up at the trees in sight.
 import ./balance { Balance, Card, Side }
-import ./lane { Attempt }
+import ./lane { Attempt, Lane }
 import ./ride { BoughIndex, Move, Pick, Ride, Tree, boughs_per_tree }
 
 pub fn take_turn(edit attempt: Attempt) {
   require not attempt.ride.is_over()
   claim attempt.lane == old attempt.lane
+  claim attempt == (old attempt).after(choose(old attempt.ride))
 
   attempt.play(choose(attempt.ride))
+}
+
+// Where the rival would be after this many moves, if it had the lane to itself. It's none if
+// the ride would have ended sooner.
+pub spec fn alone_on(lane: Lane, moves: Int) -> Attempt? {
+  if moves <= 0 {
+    if Attempt.new(lane) returns start { return start }
+  } else if alone_on(lane, moves - 1) is some(before) and not before.ride.is_over() {
+    if choose(before.ride) returns move and before.ride.allows(move) {
+      if before.after(move) returns next { return next }
+    }
+  }
+
+  none
+}
+
+// A ride that has ended has no later moves, so a lane has only one ending.
+pub proof fn ends_once(lane: Lane, last: Int, moves: Int) {
+  require alone_on(lane, last) is some(end) and end.ride.is_over(), 0 <= last < moves
+  claim alone_on(lane, moves) is none
+
+  if last < moves - 1 { ends_once(lane, last, moves - 1) }
 }
 
 // Given two decks that have shown the same cards so far, the rival does the same with both. The
