@@ -28,6 +28,9 @@ pub fn App.ride(self) -> read Ride {
 
 // The balance that would meet the next card, which includes the pick that's being considered.
 pub fn App.next_balance(self) -> Balance {
+  claim result
+    == if @ride().stage is :picking { @ride().balance_after(@cursor) } else { @ride().balance }
+
   shown = @ride()
   if shown.stage is :picking { shown.balance_after(@cursor) } else { shown.balance }
 }

@@ -1,6 +1,6 @@
 // The panel beside the rider: this tree's boughs, the trees ahead, and the rider's balance.
 import extra/tui { Frame, Style }
-import ./balance { Balance, Bough, Fruit, Side }
+import ./balance { Balance, Bough, Fruit, Side, topples }
 import ./ink
 import ./ride { BoughIndex, Pick, Ride, Stage }
 import ./words
@@ -26,11 +26,9 @@ table balance_title(stage: Stage) -> Str {
   :fallen     => "Spilled"
 }
 
-// Each cell has the chance of falling at the next card, if that pick is made.
 fn draw_picks(edit frame: Frame, ride: Ride, cursor: Pick) {
   tree = ride.tree() else panic("a rider who's picking is under a tree")
-  is_last_tree = ride.trees_in_sight().is_empty()
-  if not is_last_tree {
+  if not ride.trees_in_sight().is_empty() {
     frame.put(left_edge + 16, 2, "Chance of falling next", ink.faint)
   }
 
@@ -40,21 +38,36 @@ fn draw_picks(edit frame: Frame, ride: Ride, cursor: Pick) {
     frame.put(left_edge, row, "{index + 1}", ink.faint)
     draw_bough(edit frame, left_edge + 2, row, bough)
     for basket in Side.all {
-      pick = Pick { bough: BoughIndex(index), basket }
-      chance = ride.balance_after(pick).chance_of_falling(ride.cards)
-      label = (if is_last_tree { "here" } else { words.fraction(chance) }).pad_start(8)
-      style = if is_last_tree or chance.falls == 0 { ink.safe } else { ink.plain }
-      column = left_edge + if basket is :left { 15 } else { 27 }
-      if pick == cursor {
-        frame.put(column, row, "[{label} ]", Style { ..style, reverse: true })
-      } else {
-        frame.put(column + 1, row, label, style)
-      }
+      draw_pick(edit frame, ride, Pick { bough: BoughIndex(index), basket }, cursor)
     }
   }
 }
 
+// Draws the chance of falling at the next card, if this pick is made.
+fn draw_pick(edit frame: Frame, ride: Ride, pick: Pick, cursor: Pick) {
+  require ride.stage is :picking
+  claim before words.fraction(shown) { ride.is_exact(shown, ride.balance_after(pick)) }
+
+  is_last_tree = ride.trees_in_sight().is_empty()
+  chance = ride.balance_after(pick).chance_of_falling(ride.cards)
+  label = (if is_last_tree { "here" } else { words.fraction(chance) }).pad_start(8)
+  style = if is_last_tree or chance.falls == 0 { ink.safe } else { ink.plain }
+  (column, row) = (left_edge + if pick.basket is :left { 15 } else { 27 }, 4 + pick.bough)
+  if pick == cursor {
+    frame.put(column, row, "[{label} ]", Style { ..style, reverse: true })
+  } else {
+    frame.put(column + 1, row, label, style)
+  }
+}
+
 fn draw_decision(edit frame: Frame, ride: Ride) {
+  claim before words.fraction(shown) { ride.is_exact(shown, ride.balance) }
+
+  // Any risk at all is put as a fraction.
+  claim if ride.allows(:ride_on) and ride.cards.any(card => topples(ride.balance, card)) {
+    words.fraction called
+  }
+
   if ride.allows(:ride_on) {
     chance = ride.chance_of_falling()
     frame.put(left_edge + 2, 4, "Ride on   ", ink.strong)

@@ -1,7 +1,7 @@
 // The lane's road cards in a row, from the hardest left to the hardest right, and the chance of
 // falling that they add up to.
 import extra/tui { Frame, Style }
-import ./balance { Balance, Card }
+import ./balance { Balance, Card, topples }
 import ./ink
 import ./ride { Ride }
 import ./words
@@ -11,6 +11,12 @@ const card_width = 5
 
 // `balance` is the one that would meet the next card.
 pub fn draw(edit frame: Frame, ride: Ride, balance: Balance) {
+  claim before words.odds(shown) { ride.is_exact(shown, balance) }
+  claim before draw_card(_, _, card, is_fatal) {
+    is_fatal
+      == (not ride.is_over() and ride.drawn.size < ride.tree_count() and topples(balance, card))
+  }
+
   has_next_card = not ride.is_over() and not ride.trees_in_sight().is_empty()
   frame.put(1, top, "Road cards remaining: {ride.cards.size}", ink.plain)
   if has_next_card {

@@ -71,9 +71,15 @@ pub fn Ride.stored(self) -> Int {
 
 pub fn Ride.chance_of_falling(self) -> Chance { @balance.chance_of_falling(@cards) }
 
+// What every chance on the screen has to be, for a rider who meets the next card with this balance.
+pub spec fn Ride.is_exact(self, chance: Chance, balance: Balance) -> Bool {
+  chance.out_of == @cards.size and chance.falls == @cards.count(card => topples(balance, card))
+}
+
 // Returns the balance that a pick would leave.
 pub fn Ride.balance_after(self, pick: Pick) -> Balance {
   require @stage is :picking
+  claim @tree() is some(tree) and result == @balance.after_pick(tree[pick.bough], pick.basket)
 
   @balance.after_pick(@trees[@drawn.size - 1][pick.bough], pick.basket)
 }

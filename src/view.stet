@@ -93,6 +93,10 @@ fn draw_centered(edit frame: Frame, inner: Frame) {
 }
 
 fn picture(state: App) -> Frame {
+  // The chances are for the rider on the screen, and for the pick under the cursor.
+  claim before words.odds(shown) { state.ride().is_exact(shown, state.next_balance()) }
+  claim before board.draw(_, ride, cursor, _) { ride == state.ride() and cursor == state.cursor }
+
   var frame = Frame.new((width, height))
   draw_heading(edit frame, state)
   draw_scene(edit frame, state)
