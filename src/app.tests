@@ -29,6 +29,10 @@ test "the heaviest load can be carried to the last tree, where no chance is show
   expect screen_after("{to_last_tree} rd", deck).contains("Stored: you 50")
 }
 
+test "the longest warning fits on the screen" {
+  expect screen_after("r ", [-1; 16]).contains("Ride on   15 in 15 to spill the baskets")
+}
+
 const all_picks: List<Pick> = [
   Pick { bough: 0, basket: :left },
   Pick { bough: 0, basket: :right },

@@ -70,7 +70,7 @@ fn draw_decision(edit frame: Frame, ride: Ride) {
 
   if ride.allows(:ride_on) {
     chance = ride.chance_of_falling()
-    frame.put(left_edge + 2, 4, "Ride on   ", ink.strong)
+    frame.put(left_edge, 4, "Ride on   ", ink.strong)
     if chance.falls == 0 {
       frame.append("no risk of a fall", ink.safe)
     } else {
@@ -79,7 +79,7 @@ fn draw_decision(edit frame: Frame, ride: Ride) {
   }
 
   if ride.allows(:dismount) {
-    frame.put(left_edge + 2, 5, "Dismount  ", ink.strong)
+    frame.put(left_edge, 5, "Dismount  ", ink.strong)
     frame.append("store {words.points(ride.balance.points())}", ink.plain)
   }
 }
