@@ -1,4 +1,6 @@
 // A Session runs the view with no terminal.
+import random { Rng }
+import ./onlooker { Onlooker, number_after, part }
 import ./ride { Pick }
 
 const up = "\x1b[A"
@@ -68,13 +70,6 @@ test "the cards that would throw the rider are marked, and follow the cursor" {
   expect screen.contains("Chance of falling: 0 in 15 (0%)") and not screen.contains("FALL")
 }
 
-// Reads a number such as ←3 that follows `label` on the screen.
-fn number_after(screen: Str, label: Str) -> Int {
-  (_, some(rest)) = screen.cut_text(label) else panic("there's no {label}")
-  word = rest.words().first() else panic("nothing follows {label}")
-  word.replace("←", "-").replace("→", "").to_int() else panic("{word} isn't a number")
-}
-
 // Works the chance out as a player would, from nothing but the screen.
 fn expect_honest_chance(screen: Str) {
   drift = number_after(screen, "Lean ") + number_after(screen, "Basket pull ")
@@ -97,6 +92,75 @@ test "the chance on the screen follows from the cards, lean and pull on the scre
     basket_key = if pick.basket is :left { left } else { right }
     expect_honest_chance(player.press("{pick.bough + 1}{basket_key}"))
     expect_honest_chance(player.press(" "))
+  }
+}
+
+// Moves the cursor at random until it's on a safe pick, or patience runs out, and returns the
+// screen. Picks that are wholly random seldom get far down a lane.
+fn Player.browse(edit self, edit rng: Rng) -> Text {
+  var screen = ""
+  for _ in 0..rng.between(1, 8) {
+    screen = @press("{rng.between(1, 3)}{if rng.chance(0.5) { left } else { right }}")
+    if screen.count("FALL") <= 1 { break }
+  }
+
+  screen
+}
+
+fn Player.ride_lane(edit self, edit rng: Rng) -> Onlooker {
+  var onlooker = Onlooker.new(@press(""))
+  loop {
+    onlooker.see_wobble(@press("r"))
+    if onlooker.has_fallen { return onlooker }
+    before = @browse(edit rng)
+    onlooker.see_pick(before, @press(" "))
+    if not onlooker.has_next_card() or rng.chance(0.1) { break }
+  }
+
+  @press("d")
+  onlooker
+}
+
+fn Player.next_beat(edit self) -> Text {
+  @session.advance(rival_pace)
+  @press("")
+}
+
+fn Player.watch_rival(edit self) -> Onlooker {
+  var onlooker = Onlooker.new(@press(" "))
+  loop {
+    screen = @next_beat()
+    if screen.contains("The rival steps down") { return onlooker }
+    onlooker.see_wobble(screen)
+    if onlooker.has_fallen { return onlooker }
+    onlooker.see_pick(screen, @next_beat())
+  }
+}
+
+// How the scoreboard has to put a ride.
+fn score_of(ride: Onlooker) -> Text {
+  "{if ride.has_fallen { "fell" } else { "{ride.points()}" }} ♣{ride.drawn.size}"
+}
+
+test "an onlooker agrees with every chance, card and store of a whole game" (seed: u64) {
+  set_time_limit(120s)
+  var player = sit_down(seed), rng = random.stream(seed, 1), yours = 0, rivals = 0
+  for lane in 0..5 {
+    you = player.ride_lane(edit rng)
+    yours += you.points()
+    expect player.press("").contains("Stored: you {yours}, rival {rivals}")
+
+    rival = player.watch_rival()
+    rivals += rival.points()
+    screen = player.press("")
+    expect screen.contains("Stored: you {yours}, rival {rivals}")
+    expect part(screen, 5 + lane, 55, 66) == score_of(you)
+    expect part(screen, 5 + lane, 67, 80) == score_of(rival)
+
+    // They met the same cards and trees, for as far as both got.
+    expect you.drawn.first_items(rival.drawn.size) == rival.drawn.first_items(you.drawn.size)
+    expect you.trees.first_items(rival.trees.size) == rival.trees.first_items(you.trees.size)
+    player.press(" ")
   }
 }
 

@@ -1,0 +1,165 @@
+// Follows a ride with pencil and paper, from the rules page and the text on the screen. It imports
+// none of the game, so that no slip can be in both.
+
+// `apples` weigh toward a basket, and `reach` is negative to the left.
+pub data Offer { reach: Int, apples: Int, points: Int }
+
+data Load { lean: Int = 0, pull: Int = 0, points: Int = 0 }
+
+fn Load.with_pick(self, offer: Offer, side: Int) -> Load {
+  Load {
+    lean: @lean + offer.reach,
+    pull: @pull + side * offer.apples,
+    points: @points + offer.points,
+  }
+}
+
+fn Load.is_thrown_by(self, card: Int) -> Bool { (@lean + @pull + card).abs() > 5 }
+
+pub type Onlooker {
+  cards: List<Int>,
+  load: Load = Load {},
+  pub readonly drawn: List<Int> = [],
+  pub readonly trees: List<List<Offer>> = [],
+  pub readonly has_fallen: Bool = false,
+}
+
+// Takes the first screen of a ride, which is the only time that the cards are read from the screen.
+pub fn Onlooker.new(screen: Str) -> Onlooker {
+  onlooker = Onlooker { cards: road_cards(screen).map(((card, _)) => card) }
+  expect onlooker.cards.size == 16
+  onlooker.check_decision(screen)
+  onlooker
+}
+
+pub fn Onlooker.points(self) -> Int {
+  if @has_fallen { 0 } else { @load.points }
+}
+
+pub fn Onlooker.has_next_card(self) -> Bool { not @has_fallen and @drawn.size < 10 }
+
+// Takes the screen that follows riding on.
+pub fn Onlooker.see_wobble(edit self, screen: Str) {
+  card = number_after(screen, "+ card ")
+  @cards.remove(@cards.find(card) else panic("{card} isn't among the remaining cards"))
+  @drawn.push(card)
+  @has_fallen = @load.is_thrown_by(card)
+  @load.lean += @load.pull + card
+  expect screen.contains(" and spill") == @has_fallen
+  if @has_fallen {
+    @check_road_cards(screen, @load)
+  } else {
+    @trees.push(offers(screen))
+    @check_picks(screen)
+  }
+}
+
+// Takes the screens just before a pick and just after it.
+pub fn Onlooker.see_pick(edit self, before: Str, after: Str) {
+  @check_picks(before)
+  @load = @load_under_cursor(before)
+  @check_decision(after)
+}
+
+fn Onlooker.check_picks(self, screen: Str) {
+  for row, offer in @trees[@trees.size - 1] {
+    for side in [-1, 1] {
+      expected = if @has_next_card() { @fraction(@load.with_pick(offer, side)) } else { "here" }
+      expect table_cell(screen, row, side).trim_chars(ascii_set("[ ]")) == expected
+    }
+  }
+
+  @check_load(screen, @load_under_cursor(screen))
+}
+
+fn Onlooker.check_decision(self, screen: Str) {
+  expected = if not @has_next_card() {
+    ""
+  } else if @falls(@load) == 0 {
+    "Ride on   no risk of a fall"
+  } else {
+    "Ride on   {@fraction(@load)} to spill the baskets"
+  }
+
+  expect part(screen, 4, 40, 80) == expected
+  @check_load(screen, @load)
+}
+
+fn Onlooker.check_load(self, screen: Str, load: Load) {
+  expect number_after(part(screen, 13, 40, 80), ": ") == load.points
+  expect number_after(part(screen, 15, 40, 80), "Lean ") == load.lean
+  expect number_after(screen, "Basket pull ") == load.pull
+  @check_road_cards(screen, load)
+}
+
+fn Onlooker.check_road_cards(self, screen: Str, load: Load) {
+  expect number_after(screen, "Road cards remaining: ") == @cards.size
+  expect road_cards(screen)
+    == @cards.map(card => (card, @has_next_card() and load.is_thrown_by(card)))
+
+  percent = F64(100 * @falls(load)) / F64(@cards.size)
+  mark = if percent == percent.round() { "" } else { "≈" }
+  chance = "Chance of falling: {@fraction(load)} ({mark}{percent.round()}%)"
+  expect part(screen, 17, 40, 80) == if @has_next_card() { chance } else { "" }
+}
+
+fn Onlooker.falls(self, load: Load) -> Int { @cards.count(card => load.is_thrown_by(card)) }
+
+fn Onlooker.fraction(self, load: Load) -> Text { "{@falls(load)} in {@cards.size}" }
+
+fn Onlooker.load_under_cursor(self, screen: Str) -> Load {
+  for row, offer in @trees[@trees.size - 1] {
+    for side in [-1, 1] {
+      if table_cell(screen, row, side).starts_with("[") { return @load.with_pick(offer, side) }
+    }
+  }
+
+  panic("the table has no cursor")
+}
+
+fn offers(screen: Str) -> List<Offer> {
+  List.filled_by(3, row => {
+    fruit = part(screen, 4 + row, 42, 48)
+    (red, golden) = (fruit.count("●"), fruit.count("★"))
+    Offer {
+      reach: number(part(screen, 4 + row, 48, 54)),
+      apples: red + golden,
+      points: red + 5 * golden,
+    }
+  })
+}
+
+// `side` is -1 for the left basket, and 1 for the right.
+fn table_cell(screen: Str, row: Int, side: Int) -> Text {
+  if side < 0 { part(screen, 4 + row, 55, 66) } else { part(screen, 4 + row, 67, 80) }
+}
+
+// Returns each card that still has its frame, and whether it's marked as a fall.
+fn road_cards(screen: Str) -> List<(Int, Bool)> {
+  var cards = List<(Int, Bool)>()
+  for column in 0..80 by 5 {
+    foot = part(screen, 20, column, column + 4)
+    if not foot.is_empty() {
+      cards.push((number(part(screen, 19, column + 1, column + 3)), foot == "FALL"))
+    }
+  }
+
+  cards
+}
+
+// Returns the text between two columns of a row, without the spaces around it.
+pub fn part(screen: Str, row: Int, from: Int, to: Int) -> Text {
+  var text = ""
+  for char in screen.lines()[row].pad_end(80).char_list()[from..to] { text.push_char(char) }
+  text.trim()
+}
+
+// Reads a number such as ←3 that follows `label` on the screen.
+pub fn number_after(screen: Str, label: Str) -> Int {
+  (_, some(rest)) = screen.cut_text(label) else panic("there's no {label}")
+  number(rest.words().first() else panic("nothing follows {label}"))
+}
+
+fn number(word: Str) -> Int {
+  word.replace("←", "-").replace("→", "").to_int() else panic("{word} isn't a number")
+}
