@@ -51,3 +51,18 @@ test "it says so if there's no terminal" {
   Terminal.attached = false
   expect main() == 1 and Log.lines.any(line => line.contains("can't use the terminal"))
 }
+
+// A player could learn the decks of a game that always came up.
+test "without --seed, each run has other lanes" {
+  run_as_written()
+  var screens = Set<List<u8>>()
+  for _ in 0..8 {
+    start = Stdout.out.size
+    Stdin.after(1s, " r")
+    Stdin.after(2s, "q")
+    expect main() == 0
+    screens.add(copy Stdout.out[start..])
+  }
+
+  expect screens.size == 8
+}
