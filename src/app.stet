@@ -21,6 +21,11 @@ pub type App {
 
 pub fn App.new(seed: u64) -> App { App { seed, game: Game.new(orchard.plant(seed)) } }
 
+// The seed gives away every deck, so it's only shown once the game is over.
+pub fn App.shown_seed(self) -> u64? {
+  if @game.turn() is :game_over { @seed } else { none }
+}
+
 // The ride that's on the screen.
 pub fn App.ride(self) -> read Ride {
   if @is_rival_shown { @game.rival.ride } else { @game.you.ride }

@@ -1,5 +1,7 @@
 // These tests look at the screen for lanes that are rigged, which only this module can set up.
+import random { Rng }
 import extra/term_ui as ui
+import extra/tui { Run }
 import ./balance { Bough, Card, Fruit }
 import ./lane { Attempt, Lane }
 import ./view
@@ -17,6 +19,55 @@ test "the screen is the same however the cards that remain are ordered" (deck: [
   var reordered = deck
   reordered[drawn..].reverse()
   expect screen_after(keys, deck) == screen_after(keys, reordered)
+}
+
+type Sitting { app: App, session: ui.Session }
+
+// Sits down to two lanes, whose decks begin with `known` and are otherwise shuffled by the seed.
+fn sit_down(seed: u64, known: [Card], unknown: [Card]) -> Sitting {
+  var rng = random.new(seed)
+  trees = List.filled(10, [Bough { reach: 0, fruit: Fruit { red: 1 } }; 3])
+  first = Lane.new("First Lane", trees, known + shuffled(edit rng, unknown))
+  second = Lane.new("Second Lane", trees, shuffled(edit rng, known + unknown))
+  Sitting { app: App { seed, game: Game.new([first, second]) }, session: ui.Session.new((80, 24)) }
+}
+
+fn shuffled(edit rng: Rng, cards: [Card]) -> List<Card> {
+  var deck = copy cards
+  rng.shuffle(edit deck)
+  deck
+}
+
+// Returns the screen, with its colors, after these keys and then this much time.
+fn Sitting.look(edit self, keys: Str, wait: Duration) -> List<List<Run>> {
+  @session.send_keys(keys)
+  @session.advance(wait)
+  @session.render((edit provider) => with ui.View = edit provider { view.show(edit @app) }).runs()
+}
+
+// The proof in view.stet is about one picture. This also covers what keys and timers do to it.
+test "two shuffles look alike, in color and in motion, until a different card is drawn" (
+  seed: u32,
+) {
+  var rng = random.new(seed)
+  deck = shuffled(edit rng, [-5, -3, -2, -1, -1, -1, 0, 0, 0, 0, 1, 1, 1, 2, 3, 5])
+  (known, unknown) = (deck[..seed % 11], deck[seed % 11..])
+  var a = sit_down(rng.next(), known, unknown), b = sit_down(rng.next(), known, unknown)
+
+  // Rides on until the known cards run out, and then watches the rival up to the next lane.
+  var script: List<Text> = ["", "?", "?"]
+  for tree in 0..known.size {
+    script.append(["r", if tree % 2 == 0 { "\x1b[D" } else { "\x1b[C" }, " "])
+  }
+
+  script.append(["d", " "] + List.filled(22, "") + [" "])
+  for keys in script {
+    (on_a, on_b) = (a.look(keys, 1s), b.look(keys, 1s))
+    (in_a, in_b) = (a.app.game, b.app.game)
+    if in_a.you.ride.drawn != in_b.you.ride.drawn { return }
+    if in_a.rival.ride.drawn != in_b.rival.ride.drawn { return }
+    expect on_a == on_b and a.session.active_events() == b.session.active_events()
+  }
 }
 
 test "the heaviest load can be carried to the last tree, where no chance is shown" {
@@ -57,7 +108,7 @@ fn App.ride_far(edit self) {
 
 test "watched or skipped, the rival rides as it would alone, whatever the player's ride showed" {
   var watched = App.new(u64(each(0..30)))
-  var alone = Attempt.new(watched.game.lanes[0])
+  var alone = Attempt.new(watched.game.you.lane)
   watched.ride_far()
   watched.go_on()
   var skipped = copy watched

@@ -10,12 +10,15 @@ pub data Outcome { stored: Int, has_fallen: Bool, trees: Size }
 pub data LaneResult { you: Outcome, rival: Outcome }
 
 pub type Game {
-  pub readonly lanes: List<Lane>,
+  lanes: List<Lane>,
+  // The screen reads these in place of `lanes`, which hold the decks.
+  pub readonly lane_names: List<Text>,
   // The lanes before the current one.
   pub readonly past: List<LaneResult> = [],
   pub readonly you: Attempt,
   pub readonly rival: Attempt,
 }
+  claim @lane_names == @lanes.map(each => each.name)
   // Both riders take the same lane.
   claim @past.size < @lanes.size
   claim @you.lane == @lanes[@past.size] and @rival.lane == @you.lane
@@ -28,13 +31,18 @@ pub fn Game.new(lanes: [Lane]) -> Game {
   require not lanes.is_empty()
   claim result.your_store() == 0 and result.rivals_store() == 0
 
-  Game { lanes: copy lanes, you: Attempt.new(lanes[0]), rival: Attempt.new(lanes[0]) }
+  Game {
+    lanes: copy lanes,
+    lane_names: lanes.map(each => each.name),
+    you: Attempt.new(lanes[0]),
+    rival: Attempt.new(lanes[0]),
+  }
 }
 
 pub fn Game.turn(self) -> Turn {
   if not @you.ride.is_over() { return :yours }
   if not @rival.ride.is_over() { return :rivals }
-  if @past.size + 1 < @lanes.size { :lane_over } else { :game_over }
+  if @past.size + 1 < @lane_names.size { :lane_over } else { :game_over }
 }
 
 pub fn Game.your_store(self) -> Int { @past.sum(each => each.you.stored) + @you.ride.stored() }

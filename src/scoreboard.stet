@@ -7,29 +7,29 @@ const left_edge = 41
 const your_column = 56
 const rivals_column = 68
 
-pub fn draw(edit frame: Frame, game: Game, seed: u64) {
+pub fn draw(edit frame: Frame, game: Game, seed: u64?) {
   frame.put(left_edge, 3, "Lane", ink.faint)
   frame.put(your_column, 3, "You", ink.strong)
   frame.put(rivals_column, 3, "Rival", ink.strong)
 
   results = game.results()
-  for index, lane in game.lanes {
+  for index, name in game.lane_names {
     row = 5 + index
-    frame.put(left_edge, row, lane.name, if index < results.size { ink.plain } else { ink.faint })
+    frame.put(left_edge, row, name, if index < results.size { ink.plain } else { ink.faint })
     if results.get(index) is some(both) {
       draw_outcome(edit frame, your_column, row, both.you, other: both.rival)
       draw_outcome(edit frame, rivals_column, row, both.rival, other: both.you)
     }
   }
 
-  total_row = 6 + game.lanes.size
+  total_row = 6 + game.lane_names.size
   frame.put(left_edge, total_row - 1, "─".repeat(38), ink.faint)
   frame.put(left_edge, total_row, "Stored", ink.strong)
   frame.put(your_column, total_row, "{game.your_store()}".pad_start(3), ink.strong)
   frame.put(rivals_column, total_row, "{game.rivals_store()}".pad_start(3), ink.strong)
   frame.put(left_edge, total_row + 2, "♣ the tree where the ride ended", ink.faint)
-  if game.turn() is :game_over {
-    frame.put(left_edge, total_row + 3, "Seed {seed}", ink.faint)
+  if seed is some(number) {
+    frame.put(left_edge, total_row + 3, "Seed {number}", ink.faint)
   }
 }
 

@@ -92,7 +92,10 @@ fn draw_centered(edit frame: Frame, inner: Frame) {
   frame.put_frame(column, row, inner)
 }
 
-fn picture(state: App) -> Frame {
+fn picture(state: App) -> Frame { picture_with_seed(state, state.shown_seed()) }
+
+// This is separate so that the proof below can tell that it never reads the state's own seed.
+fn picture_with_seed(state: App, seed: u64?) -> Frame {
   // The chances are for the rider on the screen, and for the pick under the cursor.
   claim before words.odds(shown) { state.ride().is_exact(shown, state.next_balance()) }
   claim before board.draw(_, ride, cursor, _) { ride == state.ride() and cursor == state.cursor }
@@ -101,7 +104,7 @@ fn picture(state: App) -> Frame {
   draw_heading(edit frame, state)
   draw_scene(edit frame, state)
   if state.game.turn() is :lane_over | :game_over {
-    scoreboard.draw(edit frame, state.game, state.seed)
+    scoreboard.draw(edit frame, state.game, seed)
   } else {
     board.draw(edit frame, state.ride(), state.cursor, state.next_balance())
   }
@@ -111,6 +114,17 @@ fn picture(state: App) -> Frame {
   frame.put(1, 22, narration(state), ink.strong)
   draw_hints(edit frame, key_hints(state))
   frame
+}
+
+// Two games that differ only in their decks look the same, down to their colors, for as long as the
+// same cards have been drawn. Their seeds may differ too, until the game is over.
+pub proof fn screen_hides_the_order(a: App, b: App) {
+  require a.game.you.ride == b.game.you.ride, a.game.rival.ride == b.game.rival.ride
+  require a.game.past == b.game.past, a.game.lane_names == b.game.lane_names
+  require a.cursor == b.cursor, a.is_rival_shown == b.is_rival_shown, identical(a.sway, b.sway)
+  require a.seed == b.seed or a.game.turn() is not :game_over
+  claim if picture(a) returns first and picture(b) returns second { identical(first, second) }
+  claim identical(rules_picture(a), rules_picture(b))
 }
 
 fn rules_picture(state: App) -> Frame {
@@ -132,8 +146,8 @@ fn narration(state: App) -> Text {
 
 fn draw_heading(edit frame: Frame, state: App) {
   (game, ride) = (state.game, state.ride())
-  frame.put(1, 0, "Lane {game.past.size + 1} of {game.lanes.size}: ", ink.plain)
-  frame.append(game.you.lane.name, ink.strong)
+  frame.put(1, 0, "Lane {game.past.size + 1} of {game.lane_names.size}: ", ink.plain)
+  frame.append(game.lane_names[game.past.size], ink.strong)
   frame.put(30, 0, "♣".repeat(ride.drawn.size), ink.safe)
   frame.append("·".repeat(ride.tree_count() - ride.drawn.size), ink.faint)
   frame.append(" Tree {ride.drawn.size}/{ride.tree_count()}", ink.faint)
