@@ -18,6 +18,13 @@ pub type App {
   pub are_rules_shown: Bool = false,
   pub sway: Sway = Sway {},
 }
+  // While the player rides, the chances on the screen are their own.
+  claim if @is_rival_shown { @game.you.ride.is_over() }
+  claim every method except [start_another_game] { @game.takes_nothing_back(old @game) }
+  // Only the player's own moves change their lean or their baskets, until the lane ends.
+  claim every method except [play, start_another_game] {
+    if @game.past == old @game.past { @game.you == old @game.you }
+  }
 
 pub fn App.new(seed: u64) -> App { App { seed, game: Game.new(orchard.plant(seed)) } }
 
@@ -44,6 +51,7 @@ pub fn App.can_play(self, move: Move) -> Bool { @game.you.ride.allows(move) }
 
 pub fn App.play(edit self, move: Move) {
   require @can_play(move)
+  claim @game.you == (old @game.you).after(move) and @game.past == old @game.past
 
   @game.play(move)
 }
@@ -68,6 +76,7 @@ pub fn App.move_rival(edit self) {
 // Goes on from a finished ride: to the rival's ride, to the end of that, and to the next lane.
 pub fn App.go_on(edit self) {
   require @game.turn() is :rivals | :lane_over
+  claim @game.your_store() == (old @game).your_store()
 
   if @game.turn() is :lane_over {
     @game.next_lane()
@@ -79,4 +88,8 @@ pub fn App.go_on(edit self) {
   }
 }
 
-pub fn App.start_another_game(edit self) { self = App.new(@seed +% 1) }
+pub fn App.start_another_game(edit self) {
+  require @game.turn() is :game_over
+
+  self = App.new(@seed +% 1)
+}

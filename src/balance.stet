@@ -28,7 +28,11 @@ pub data Balance { lean: Int = 0, left: Fruit = Fruit {}, right: Fruit = Fruit {
 // How far the heavier basket drags the rider in each wobble.
 pub fn Balance.pull(self) -> Int { @right.weight() - @left.weight() }
 
-pub fn Balance.points(self) -> Int { @left.points() + @right.points() }
+pub fn Balance.points(self) -> Int {
+  claim result == @left.red + @right.red + 5 * (@left.golden + @right.golden)
+
+  @left.points() + @right.points()
+}
 
 pub fn Balance.after_wobble(self, card: Card) -> Balance {
   claim result.lean == wobbled_lean(self, card)

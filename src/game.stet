@@ -26,6 +26,20 @@ pub type Game {
   claim @you.ride.is_over() or @rival.ride.drawn.is_empty()
   // The player's ride shows the deck's order, so the rival rides as if it had never taken place.
   claim @rival == rival.alone_on(@rival.lane, @rival.ride.moves_made())
+  claim every method { @takes_nothing_back(old self) }
+
+// Stored fruit stays stored, and drawn cards stay out until both riders have finished the lane.
+pub spec fn Game.takes_nothing_back(self, earlier: Game) -> Bool {
+  @lanes == earlier.lanes
+    and @your_store() >= earlier.your_store()
+    and if @past == earlier.past {
+      earlier.you.ride.drawn.is_prefix_of(@you.ride.drawn)
+    } else {
+      earlier.you.ride.is_over()
+        and earlier.rival.ride.is_over()
+        and @past.size == earlier.past.size + 1
+    }
+}
 
 pub fn Game.new(lanes: [Lane]) -> Game {
   require not lanes.is_empty()
@@ -72,6 +86,7 @@ pub fn Game.play(edit self, move: Move) {
     == (old self).your_store() + if move is :dismount { old @you.ride.balance.points() } else { 0 }
   claim @your_store() >= (old self).your_store()
   claim @rivals_store() == (old self).rivals_store()
+  claim @you == (old @you).after(move) and @past == old @past
 
   @you.play(move)
 }
@@ -80,6 +95,7 @@ pub fn Game.move_rival(edit self) {
   require @turn() is :rivals
   claim @your_store() == (old self).your_store()
   claim @rivals_store() >= (old self).rivals_store()
+  claim @you == old @you and @past == old @past
   claim @rival == (old @rival).after(rival.choose(old @rival.ride))
 
   rival.take_turn(edit @rival)
@@ -89,6 +105,7 @@ pub fn Game.next_lane(edit self) {
   require @turn() is :lane_over
   claim @your_store() == (old self).your_store()
   claim @rivals_store() == (old self).rivals_store()
+  claim @past == (old self).results() and @you == Attempt.new(@you.lane)
 
   @past.push(@current_result())
   @you = Attempt.new(@lanes[@past.size])
