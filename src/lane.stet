@@ -13,6 +13,10 @@ pub fn Lane.new(name: Str, trees: [Tree], deck: [Card]) -> Lane {
   Lane { name, trees: copy trees, deck: copy deck }
 }
 
+pub spec fn Lane.is_reshuffle_of(self, other: Lane) -> Bool {
+  @trees == other.trees and is_permutation(@deck, other.deck)
+}
+
 pub type Attempt { pub readonly lane: Lane, pub readonly ride: Ride, face_down: List<Card> }
   claim @ride.has_trees(@lane.trees)
   // Each of the lane's cards is either drawn or face down, and they come up in the lane's order.
@@ -70,7 +74,7 @@ pub proof fn chance_is_exact(attempt: Attempt) {
 
 // However a deck is shuffled, a rider starts out knowing the same things.
 pub proof fn shuffle_is_hidden(a: Lane, b: Lane) {
-  require a.trees == b.trees, is_permutation(a.deck, b.deck)
+  require a.is_reshuffle_of(b)
   claim Attempt.new(a).ride == Attempt.new(b).ride
 }
 

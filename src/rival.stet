@@ -15,6 +15,8 @@ pub fn take_turn(edit attempt: Attempt) {
 // Where the rival would be after this many moves, if it had the lane to itself. It's none if
 // the ride would have ended sooner.
 pub spec fn alone_on(lane: Lane, moves: Int) -> Attempt? {
+  claim if result is some(attempt) { attempt.ride.moves_made() == max(moves, 0) }
+
   if moves <= 0 {
     if Attempt.new(lane) returns start { return start }
   } else if alone_on(lane, moves - 1) is some(before) and not before.ride.is_over() {
@@ -44,6 +46,30 @@ pub fn ignores_the_order(take a: Attempt, take b: Attempt) -> Bool {
   take_turn(edit b)
   a.ride == b.ride
     or (a.ride.drawn.size == b.ride.drawn.size and a.ride.drawn.last() != b.ride.drawn.last())
+}
+
+// The same goes for a whole ride, however many moves it has taken.
+pub proof fn whole_ride_ignores_the_order(a: Lane, b: Lane, moves: Int) {
+  require a.is_reshuffle_of(b)
+  claim if alone_on(a, moves) is some(on_a) and alone_on(b, moves) is some(on_b) {
+    on_a.ride == on_b.ride or on_a.ride.drawn != on_b.ride.drawn
+  }
+
+  if moves <= 0 {
+    lane.shuffle_is_hidden(a, b)
+  } else if alone_on(a, moves) is some(on_a) and alone_on(b, moves) is some(on_b) {
+    whole_ride_ignores_the_order(a, b, moves - 1)
+    if alone_on(a, moves - 1) is some(before_a) and alone_on(b, moves - 1) is some(before_b) {
+      if before_a.ride == before_b.ride {
+        prove on_a.ride == on_b.ride or on_a.ride.drawn != on_b.ride.drawn
+      } else {
+        prove before_a.ride.drawn.is_prefix_of(on_a.ride.drawn)
+        prove before_b.ride.drawn.is_prefix_of(on_b.ride.drawn)
+        prove before_a.ride.drawn.size == before_b.ride.drawn.size
+        prove on_a.ride.drawn != on_b.ride.drawn
+      }
+    }
+  }
 }
 
 pub fn choose(ride: Ride) -> Move {
