@@ -59,15 +59,10 @@ pub proof fn whole_ride_ignores_the_order(a: Lane, b: Lane, moves: Int) {
     lane.shuffle_is_hidden(a, b)
   } else if alone_on(a, moves) is some(on_a) and alone_on(b, moves) is some(on_b) {
     whole_ride_ignores_the_order(a, b, moves - 1)
-    if alone_on(a, moves - 1) is some(before_a) and alone_on(b, moves - 1) is some(before_b) {
-      if before_a.ride == before_b.ride {
-        prove on_a.ride == on_b.ride or on_a.ride.drawn != on_b.ride.drawn
-      } else {
-        prove before_a.ride.drawn.is_prefix_of(on_a.ride.drawn)
-        prove before_b.ride.drawn.is_prefix_of(on_b.ride.drawn)
-        prove before_a.ride.drawn.size == before_b.ride.drawn.size
-        prove on_a.ride.drawn != on_b.ride.drawn
-      }
+
+    // Rides that were alike get the same move, which can only part them by the card that it draws.
+    prove if alone_on(a, moves - 1)?.ride == alone_on(b, moves - 1)?.ride {
+      on_a.ride == on_b.ride or on_a.ride.drawn != on_b.ride.drawn
     }
   }
 }
