@@ -44,13 +44,28 @@ pub fn Onlooker.see_wobble(edit self, screen: Str) {
   @cards.remove(@cards.find(card) else panic("{card} isn't among the remaining cards"))
   @drawn.push(card)
   @has_fallen = @load.is_thrown_by(card)
-  @load.lean += @load.pull + card
+  lean = @load.lean + @load.pull + card
+  sum = part(screen, 22, 0, 80).replace(".", " ").replace(",", " ")
+  expect ["Lean ", "pull ", "= "].map(label => number_after(sum, label))
+    == [@load.lean, @load.pull, lean]
+  @load.lean = lean
   expect screen.contains(" and spill") == @has_fallen
   if @has_fallen {
     @check_road_cards(screen, @load)
   } else {
-    @trees.push(offers(screen))
+    @see_trees(screen)
     @check_picks(screen)
+  }
+}
+
+// A tree has to be the same when it's reached as it looked from further back.
+fn Onlooker.see_trees(edit self, screen: Str) {
+  for distance, (row, column) in [(4, 42), (9, 42), (9, 58)] {
+    index = @drawn.size - 1 + distance
+    if index >= 10 { return }
+    tree = offers(screen, row, column)
+    if index == @trees.size { @trees.push(tree) }
+    expect @trees[index] == tree
   }
 }
 
@@ -62,7 +77,7 @@ pub fn Onlooker.see_pick(edit self, before: Str, after: Str) {
 }
 
 fn Onlooker.check_picks(self, screen: Str) {
-  for row, offer in @trees[@trees.size - 1] {
+  for row, offer in @trees[@drawn.size - 1] {
     for side in [-1, 1] {
       expected = if @has_next_card() { @fraction(@load.with_pick(offer, side)) } else { "here" }
       expect table_cell(screen, row, side).trim_chars(ascii_set("[ ]")) == expected
@@ -82,6 +97,10 @@ fn Onlooker.check_decision(self, screen: Str) {
   }
 
   expect part(screen, 4, 40, 80) == expected
+  if not @drawn.is_empty() {
+    expect number_after(screen, "Dismount  store ") == @load.points
+  }
+
   @check_load(screen, @load)
 }
 
@@ -108,7 +127,7 @@ fn Onlooker.falls(self, load: Load) -> Int { @cards.count(card => load.is_thrown
 fn Onlooker.fraction(self, load: Load) -> Text { "{@falls(load)} in {@cards.size}" }
 
 fn Onlooker.load_under_cursor(self, screen: Str) -> Load {
-  for row, offer in @trees[@trees.size - 1] {
+  for row, offer in @trees[@drawn.size - 1] {
     for side in [-1, 1] {
       if table_cell(screen, row, side).starts_with("[") { return @load.with_pick(offer, side) }
     }
@@ -117,12 +136,12 @@ fn Onlooker.load_under_cursor(self, screen: Str) -> Load {
   panic("the table has no cursor")
 }
 
-fn offers(screen: Str) -> List<Offer> {
+fn offers(screen: Str, top: Int, column: Int) -> List<Offer> {
   List.filled_by(3, row => {
-    fruit = part(screen, 4 + row, 42, 48)
+    fruit = part(screen, top + row, column, column + 6)
     (red, golden) = (fruit.count("●"), fruit.count("★"))
     Offer {
-      reach: number(part(screen, 4 + row, 48, 54)),
+      reach: number(part(screen, top + row, column + 6, column + 12)),
       apples: red + golden,
       points: red + 5 * golden,
     }
