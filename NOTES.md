@@ -3,11 +3,12 @@
 ## Open questions about the spec
 - Does dismounting end your lane, or may you mount again with the same cards out? Here it ends the lane, since a free stop at every tree would leave no luck to push.
 - Can a reach itself throw you off? Here only a road card can, so the displayed chance is all the risk there is.
+- Should `n` start from a seed that can't be guessed? Here it plays the one after the seed on the last screen, so a player could preview its decks with `--seed` in another terminal. I took that for the player's own choice.
 
 ## Rules that must always hold
-1. The chance of falling that I'm shown is exact for the cards remaining, my lean and my baskets.
+1. The chance of falling that I'm shown is exact for the cards remaining, my lean and my baskets. So each remaining card is as likely as any other to come next, whatever I've seen in this lane or an earlier one.
 2. A fall loses only the fruit in my baskets. What I've stored is mine, and dismounting stores all that I carry.
-3. The rival decides without knowing the order of the deck, and the screen doesn't give that order away to me either.
+3. The rival decides without knowing the order of the deck, and the screen doesn't give that order away to me either. How I rode makes no difference to the rival's ride.
 4. A road card that I've drawn stays out until the lane ends.
 5. My lean carries over into the next wobble, and every apple that I pick weighs on the side where I put it.
 6. The rival rides the same lanes as I do, with the same trees, the same cards and the same rules.

@@ -33,21 +33,37 @@ Once the hard cards on one side have gone, it pays to lean that way.
 
 ## What's proved
 
-- The chance of falling that's worked out for a ride counts exactly the face-down cards that would
-  throw the rider, out of all the face-down cards.
-- A wobble adds the card and the baskets' pull to the lean that you had, and is a fall just when
-  that's past 5. Every picked apple moves later wobbles one step toward its basket.
-- Each of a lane's cards is either drawn or face down, and riding on moves just the top one across.
-- Dismounting adds all that you carry to your store. No other move changes it, not even a fall, and
-  nor does the rival's ride or a new lane.
-- The rival doesn't know the order of the deck: given two shuffles of a lane, it rides both the same
-  way until a different card is drawn.
-- The rival has the same trees and the same shuffle as you, and draws nothing until your ride is over.
+- **The chance.** Each chance that the screen puts in words counts exactly the face-down cards that
+  would throw the rider, out of all the face-down cards. That goes for the six in the table, the one
+  on the "Ride on" line and the one above the road cards, and just those cards are marked. The proof
+  stops at the numbers. Their wording, the percentage and their place on the screen are only tested.
+- **Lean.** A wobble adds the card and the baskets' pull to the lean that you had, and is a fall just
+  when that's past 5. A pick adds its bough's reach, and every picked apple moves later wobbles one
+  step toward its basket. Until the lane ends, only your own moves change your lean or your baskets.
+- **The cards.** Each of a lane's cards is either drawn or face down, and riding on moves just the
+  top one across. A card that you've drawn stays out until both riders have finished the lane.
+- **The store.** Dismounting adds all that you carry to your store. No other move changes it, not
+  even a fall, and nor does the rival's ride or a new lane.
+- **The rival** has the same trees and the same shuffle as you, and draws nothing until your ride is
+  over. At every point, its ride is the one that it would have had alone, so how you rode makes no
+  difference to it. Nor does it know the order of the deck: given two shuffles of a lane, it rides
+  both the same way until a different card is drawn.
+- **The picture** doesn't depend on the order of the face-down cards, on later lanes' decks, or on
+  the seed until the game is over. That's for one picture, with the cursor and the bicycle's sway in
+  a given place. That keys and timers don't move those by the order is only tested.
 
-These cover calls that return. Overflow is checked at run time, as is that a move is allowed.
+These cover calls that return. They stop short of the keys, so which move a key makes is only tested.
+Overflow is checked at run time, as is that a move is allowed, and that a new game waits for the end
+of the last.
 
 ## What's only tested
 
-The screen and the keys, including that the chance on the screen follows from the cards, lean and
-pull beside it, and that the screen doesn't give away the order. Also that the shuffle is even, how
-the trees are grown, how well the rival plays, and the scoreboard and verdict.
+- **The screen and the keys.** An onlooker follows both riders through whole games, from nothing but
+  the text on the screen, and checks each chance, marked card, lean, tree and store against a tally
+  of its own. Two shuffles are also played side by side, and have to look alike in color and motion.
+- **The shuffle,** by statistics on 4,000 games. Every card is as likely at every place of every
+  lane. No one card says anything of another, beyond being gone, whether that's in its own lane,
+  another lane or the next seed's game, and nor does a bough of its lane. These look at two things
+  at a time, and would miss a slight bias. The seed itself decides every deck.
+- How the trees are grown, how well the rival plays and how far ahead it looks, and the scoreboard
+  and verdict.
