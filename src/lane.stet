@@ -1,7 +1,7 @@
 // A lane with its shuffled deck, and a rider's attempt at it. The deck is private to this module,
 // and the only way to learn of its order is to ride on.
 import ./balance { Card, topples, wobbled_lean }
-import ./ride { Move, Ride, Tree }
+import ./ride { Move, Pick, Ride, Tree }
 
 pub type Lane { pub readonly name: Text, trees: List<Tree>, deck: List<Card> }
   claim @trees.size <= @deck.size
@@ -48,6 +48,21 @@ pub fn Attempt.play(edit self, move: Move) {
   }
 
   claim @ride.stored() == if move is :dismount { old @ride.balance.points() } else { 0 }
+
+  // Only a fall or a dismount ends a ride.
+  claim @ride.is_over() == (@ride.stage is :fallen or move is :dismount)
+
+  // A rider who survives a card has to pick, and may choose any bough and either basket.
+  claim if move is :ride_on and not @ride.is_over() {
+    every next: Move { @ride.allows(next) == (next is :pick(_)) }
+  }
+
+  // However a pick leaves them leaning, they may then dismount, or ride on if there's another tree.
+  claim if move is :pick(_) {
+    @ride.allows(:dismount)
+      and @ride.allows(:ride_on) == (@ride.drawn.size < @lane.trees.size)
+      and every again: Pick { not @ride.allows(:pick(again)) }
+  }
 
   match move {
     :ride_on => @ride.wobble(@face_down.remove(0))

@@ -1,6 +1,5 @@
 import ./balance { Bough, Chance, Fruit }
 import ./orchard
-import ./ride { Pick }
 
 const bough = Bough { reach: 1, fruit: Fruit { red: 2 } }
 

@@ -52,6 +52,9 @@ pub fn Ride.trees_in_sight(self) -> [Tree] { @trees[@drawn.size..].first_items(s
 pub fn Ride.is_over(self) -> Bool { @stage is :dismounted | :fallen }
 
 pub fn Ride.allows(self, move: Move) -> Bool {
+  // The end of a ride is final, so spilled fruit can't be stored.
+  claim if @is_over() { not result }
+
   match move {
     :ride_on => @stage is :deciding and @drawn.size < @trees.size
     :pick(_) => @stage is :picking
