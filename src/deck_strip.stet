@@ -12,6 +12,18 @@ const card_width = 5
 // `balance` is the one that would meet the next card.
 pub fn draw(edit frame: Frame, ride: Ride, balance: Balance) {
   claim before words.odds(shown) { ride.is_exact(shown, balance) }
+
+  // Just the remaining cards are shown, each in its own slot and marked if it would throw the
+  // rider.
+  claim every at in 0..slots(ride).size {
+    (card, is_used) = slots(ride)[at]
+    is_used or draw_card(column: at * card_width, card: card) called
+  }
+
+  claim before draw_card(_, column, card, _) {
+    slots(ride).get(column / card_width) == (card, false)
+  }
+
   claim before draw_card(_, _, card, is_fatal) {
     is_fatal
       == (not ride.is_over() and ride.drawn.size < ride.tree_count() and topples(balance, card))
@@ -25,9 +37,7 @@ pub fn draw(edit frame: Frame, ride: Ride, balance: Balance) {
     frame.put(42, top, "Chance of falling: {words.odds(chance)}", style)
   }
 
-  // A used card keeps its place, so that the others don't shift.
-  slots = ride.drawn.map(card => (card, true)) + ride.cards.map(card => (card, false))
-  for index, (card, is_used) in slots.sorted() {
+  for index, (card, is_used) in slots(ride) {
     column = index * card_width
     if is_used {
       frame.put(column + 1, top + 2, words.arrow(card).pad_start(2), Style {
@@ -38,6 +48,14 @@ pub fn draw(edit frame: Frame, ride: Ride, balance: Balance) {
       draw_card(edit frame, column, card, is_fatal: has_next_card and balance.is_toppled_by(card))
     }
   }
+}
+
+// Returns each card and whether it's used. A used one keeps its place, so that the others don't
+// shift.
+fn slots(ride: Ride) -> List<(Card, Bool)> {
+  claim every card: Card { result.count_of((card, false)) == ride.cards.count_of(card) }
+
+  (ride.drawn.map(card => (card, true)) + ride.cards.map(card => (card, false))).sorted()
 }
 
 fn draw_card(edit frame: Frame, column: Int, card: Card, is_fatal: Bool) {
