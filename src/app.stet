@@ -18,7 +18,6 @@ pub type App {
   pub are_rules_shown: Bool = false,
   pub sway: Sway = Sway {},
 }
-  // While the player rides, the chances on the screen are their own.
   claim if @is_rival_shown { @game.you.ride.is_over() }
   claim every method except [start_another_game] { @game.takes_nothing_back(old @game) }
   // Only the player's own moves change their lean or their baskets, until the lane ends.
@@ -35,6 +34,9 @@ pub fn App.shown_seed(self) -> u64? {
 
 // The ride that's on the screen.
 pub fn App.ride(self) -> read Ride {
+  // While the player rides, the chances on the screen are their own.
+  claim if not @game.you.ride.is_over() { result == @game.you.ride }
+
   if @is_rival_shown { @game.rival.ride } else { @game.you.ride }
 }
 

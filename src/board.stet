@@ -47,6 +47,7 @@ fn draw_picks(edit frame: Frame, ride: Ride, cursor: Pick) {
 fn draw_pick(edit frame: Frame, ride: Ride, pick: Pick, cursor: Pick) {
   require ride.stage is :picking
   claim before words.fraction(shown) { ride.is_exact(shown, ride.balance_after(pick)) }
+  claim if ride.may_draw_again() { words.fraction called }
 
   is_last_tree = ride.trees_in_sight().is_empty()
   chance = ride.balance_after(pick).chance_of_falling(ride.cards)

@@ -12,6 +12,7 @@ const card_width = 5
 // `balance` is the one that would meet the next card.
 pub fn draw(edit frame: Frame, ride: Ride, balance: Balance) {
   claim before words.odds(shown) { ride.is_exact(shown, balance) }
+  claim if ride.may_draw_again() { words.odds called }
 
   // Just the remaining cards are shown, each in its own slot and marked if it would throw the
   // rider.
@@ -25,8 +26,7 @@ pub fn draw(edit frame: Frame, ride: Ride, balance: Balance) {
   }
 
   claim before draw_card(_, _, card, is_fatal) {
-    is_fatal
-      == (not ride.is_over() and ride.drawn.size < ride.tree_count() and topples(balance, card))
+    is_fatal == (ride.may_draw_again() and topples(balance, card))
   }
 
   has_next_card = not ride.is_over() and not ride.trees_in_sight().is_empty()

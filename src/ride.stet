@@ -74,6 +74,11 @@ pub fn Ride.stored(self) -> Int {
 
 pub fn Ride.chance_of_falling(self) -> Chance { @balance.chance_of_falling(@cards) }
 
+// The screen owes the rider a chance whenever this holds.
+pub spec fn Ride.may_draw_again(self) -> Bool {
+  @stage is :picking | :deciding and @drawn.size < @trees.size
+}
+
 // What every chance on the screen has to be, for a rider who meets the next card with this balance.
 pub spec fn Ride.is_exact(self, chance: Chance, balance: Balance) -> Bool {
   chance.out_of == @cards.size and chance.falls == @cards.count(card => topples(balance, card))

@@ -98,7 +98,11 @@ fn picture(state: App) -> Frame { picture_with_seed(state, state.shown_seed()) }
 fn picture_with_seed(state: App, seed: u64?) -> Frame {
   // The chances are for the rider on the screen, and for the pick under the cursor.
   claim before words.odds(shown) { state.ride().is_exact(shown, state.next_balance()) }
+  claim if state.ride().may_draw_again() { words.odds called }
   claim before board.draw(_, ride, cursor, _) { ride == state.ride() and cursor == state.cursor }
+  claim before deck_strip.draw(_, ride, balance) {
+    ride == state.ride() and balance == state.next_balance()
+  }
 
   var frame = Frame.new((width, height))
   draw_heading(edit frame, state)
