@@ -52,7 +52,7 @@ pub fn ignores_the_order(take a: Attempt, take b: Attempt) -> Bool {
 pub proof fn whole_ride_ignores_the_order(a: Lane, b: Lane, moves: Int) {
   require a.is_reshuffle_of(b)
   claim if alone_on(a, moves) is some(on_a) and alone_on(b, moves) is some(on_b) {
-    on_a.ride == on_b.ride or on_a.ride.drawn != on_b.ride.drawn
+    on_a.ride == on_b.ride or drew_different_cards(on_a.ride, on_b.ride)
   }
 
   if moves <= 0 {
@@ -62,9 +62,14 @@ pub proof fn whole_ride_ignores_the_order(a: Lane, b: Lane, moves: Int) {
 
     // Rides that were alike get the same move, which can only part them by the card that it draws.
     prove if alone_on(a, moves - 1)?.ride == alone_on(b, moves - 1)?.ride {
-      on_a.ride == on_b.ride or on_a.ride.drawn != on_b.ride.drawn
+      on_a.ride == on_b.ride or drew_different_cards(on_a.ride, on_b.ride)
     }
   }
+}
+
+// It isn't enough that one rider drew a card where the other had stopped.
+pub spec fn drew_different_cards(a: Ride, b: Ride) -> Bool {
+  not a.drawn.is_prefix_of(b.drawn) and not b.drawn.is_prefix_of(a.drawn)
 }
 
 pub fn choose(ride: Ride) -> Move {
