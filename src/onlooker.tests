@@ -1,20 +1,25 @@
 // Follows a ride with pencil and paper, from the rules page and the text on the screen. It imports
 // none of the game, so that no slip can be in both.
 
-// `apples` weigh toward a basket, and `reach` is negative to the left.
-pub data Offer { reach: Int, apples: Int, points: Int }
+// `apples` has a ● or a ★ for each, and `reach` is negative to the left.
+pub data Offer { reach: Int, apples: Text }
 
-data Load { lean: Int = 0, pull: Int = 0, points: Int = 0 }
+data Load { lean: Int = 0, left: Text = "", right: Text = "" }
 
 fn Load.with_pick(self, offer: Offer, side: Int) -> Load {
-  Load {
-    lean: @lean + offer.reach,
-    pull: @pull + side * offer.apples,
-    points: @points + offer.points,
-  }
+  var load = Load { ..self, lean: @lean + offer.reach }
+  if side < 0 { load.left += offer.apples } else { load.right += offer.apples }
+  load
 }
 
-fn Load.is_thrown_by(self, card: Int) -> Bool { (@lean + @pull + card).abs() > 5 }
+fn Load.pull(self) -> Int { @right.char_count() - @left.char_count() }
+
+fn Load.points(self) -> Int {
+  apples = @left + @right
+  apples.count("●") + 5 * apples.count("★")
+}
+
+fn Load.is_thrown_by(self, card: Int) -> Bool { (@lean + @pull() + card).abs() > 5 }
 
 pub type Onlooker {
   cards: List<Int>,
@@ -33,7 +38,7 @@ pub fn Onlooker.new(screen: Str) -> Onlooker {
 }
 
 pub fn Onlooker.points(self) -> Int {
-  if @has_fallen { 0 } else { @load.points }
+  if @has_fallen { 0 } else { @load.points() }
 }
 
 pub fn Onlooker.has_next_card(self) -> Bool { not @has_fallen and @drawn.size < 10 }
@@ -44,10 +49,10 @@ pub fn Onlooker.see_wobble(edit self, screen: Str) {
   @cards.remove(@cards.find(card) else panic("{card} isn't among the remaining cards"))
   @drawn.push(card)
   @has_fallen = @load.is_thrown_by(card)
-  lean = @load.lean + @load.pull + card
+  lean = @load.lean + @load.pull() + card
   sum = part(screen, 22, 0, 80).replace(".", " ").replace(",", " ")
   expect ["Lean ", "pull ", "= "].map(label => number_after(sum, label))
-    == [@load.lean, @load.pull, lean]
+    == [@load.lean, @load.pull(), lean]
   @load.lean = lean
   expect screen.contains(" and spill") == @has_fallen
   if @has_fallen {
@@ -98,16 +103,18 @@ fn Onlooker.check_decision(self, screen: Str) {
 
   expect part(screen, 4, 40, 80) == expected
   if not @drawn.is_empty() {
-    expect number_after(screen, "Dismount  store ") == @load.points
+    expect number_after(screen, "Dismount  store ") == @load.points()
   }
 
   @check_load(screen, @load)
 }
 
 fn Onlooker.check_load(self, screen: Str, load: Load) {
-  expect number_after(part(screen, 13, 40, 80), ": ") == load.points
+  expect number_after(part(screen, 13, 40, 80), ": ") == load.points()
+  expect part(screen, 14, 40, 58) == "Left {tally(load.left)}"
+  expect part(screen, 14, 58, 80) == "Right {tally(load.right)}"
   expect number_after(part(screen, 15, 40, 80), "Lean ") == load.lean
-  expect number_after(screen, "Basket pull ") == load.pull
+  expect number_after(screen, "Basket pull ") == load.pull()
   @check_road_cards(screen, load)
 }
 
@@ -136,14 +143,15 @@ fn Onlooker.load_under_cursor(self, screen: Str) -> Load {
   panic("the table has no cursor")
 }
 
+fn tally(apples: Str) -> Text {
+  "{apples.count("●")}● {apples.count("★")}★".trim_suffix(" 0★")
+}
+
 fn offers(screen: Str, top: Int, column: Int) -> List<Offer> {
   List.filled_by(3, row => {
-    fruit = part(screen, top + row, column, column + 6)
-    (red, golden) = (fruit.count("●"), fruit.count("★"))
     Offer {
       reach: number(part(screen, top + row, column + 6, column + 12)),
-      apples: red + golden,
-      points: red + 5 * golden,
+      apples: part(screen, top + row, column, column + 6),
     }
   })
 }

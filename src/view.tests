@@ -142,10 +142,15 @@ fn score_of(ride: Onlooker) -> Text {
   "{if ride.has_fallen { "fell" } else { "{ride.points()}" }} ♣{ride.drawn.size}"
 }
 
+const lane_names: List<Text> = [
+  "Pippin Walk", "Ditchside", "Russet Row", "Windmill Bank", "Cider Cobbles",
+]
+
 test "an onlooker agrees with every chance, card and store of a whole game" (seed: u64) {
   set_time_limit(120s)
   var player = sit_down(seed), rng = random.stream(seed, 1), yours = 0, rivals = 0
-  for lane in 0..5 {
+  for lane, name in lane_names {
+    expect part(player.press(""), 0, 0, 30) == "Lane {lane + 1} of 5: {name}"
     you = player.ride_lane(edit rng)
     yours += you.points()
     expect player.press("").contains("Stored: you {yours}, rival {rivals}")
@@ -156,6 +161,7 @@ test "an onlooker agrees with every chance, card and store of a whole game" (see
     expect screen.contains("Stored: you {yours}, rival {rivals}")
     expect part(screen, 5 + lane, 55, 66) == score_of(you)
     expect part(screen, 5 + lane, 67, 80) == score_of(rival)
+    expect part(screen, 11, 55, 66) == "{yours}" and part(screen, 11, 67, 80) == "{rivals}"
 
     // They met the same cards and trees, for as far as both got.
     expect you.drawn.first_items(rival.drawn.size) == rival.drawn.first_items(you.drawn.size)
