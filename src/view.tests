@@ -219,6 +219,29 @@ test "no keys take anything out of the store, until a new game" (seed: u64, choi
   }
 }
 
+// The keys that can change the game, each with the hint that offers it.
+const keys_and_hints: List<(Text, Text)> = [
+  ("r", "r ride on"),
+  ("d", "d dismount"),
+  ("n", "n new game"),
+  (" ", "space "),
+  ("\r", "space "),
+]
+
+test "all through a game, a key changes it just if the bottom line offers that key" (seed: u64) {
+  set_time_limit(120s)
+  var player = sit_down(seed), rng = random.stream(seed, 1)
+  var screen = player.press("")
+  while player.state.seed == seed {
+    before = player.state
+    (key, hint) = rng.choice(keys_and_hints) else panic("there are keys")
+    is_offered = part(screen, 23, 0, 80).contains(hint)
+    screen = player.press(key)
+    expect (player.state != before) == is_offered
+    expect player.state.seed == seed or before.game.results().size == 5
+  }
+}
+
 test "the bicycle sways to its new lean, and then nothing is left running" {
   var player = sit_down(1)
   before = player.press("r ")
@@ -235,7 +258,7 @@ test "the rules can be read in the middle of a turn, and the game waits" {
   var player = sit_down(1)
   before = player.press("r")
   expect player.press("?1rd").contains("Past 5 either way, you fall.")
-  expect player.press(each(" ", "?")) == before
+  expect player.press(each(" ", "\r", "?", "\x1b")) == before
 }
 
 test "on a small terminal the game waits, and q still quits" {
@@ -244,6 +267,19 @@ test "on a small terminal the game waits, and q still quits" {
   expect player.press("r").contains("at least 80 by 24") and player.state.ride().drawn.is_empty()
   player.press("q")
   expect player.session.has_quit()
+}
+
+test "the rival waits too, behind the rules or on a small terminal, and then rides on" {
+  var player = sit_down(1)
+  player.press("r1 d ")
+  (key, size) = each(("?", (80, 24)), ("", (79, 24)))
+  player.session.resize(size)
+  player.press(key)
+  for _ in 0..3 { _ = player.next_beat() }
+
+  player.session.resize((80, 24))
+  expect player.press(key).contains("The rival sets off")
+  expect player.next_beat().contains("The rival reaches up")
 }
 
 test "a screen of any size can be drawn" (columns: u8, rows: u8) {
