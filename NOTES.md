@@ -3,7 +3,9 @@
 ## Open questions about the spec
 - Does dismounting end your lane, or may you mount again with the same cards out? Here it ends the lane, since a free stop at every tree would leave no luck to push.
 - Can a reach itself throw you off? Here only a road card can, so the displayed chance is all the risk there is.
-- Should `n` start from a seed that can't be guessed? Here it plays the one after the seed on the last screen, so a player could preview its decks with `--seed` in another terminal. I took that for the player's own choice.
+- Should `n` start from a seed that can't be guessed? Here it plays the one after the seed on the last screen, so a player can preview all its decks with `--seed` in another terminal, even if they began without `--seed`. That's the one known way around rule 3. The alternative is a fresh random seed at each `n`, unless `--seed` was given.
+- Should the keys work with Caps Lock on? Here only small letters do, so `R`, `D`, `N` and `Q` do nothing, and nothing says why. The alternative is to take either case.
+- Should the game leave the mouse to the terminal? Here it takes the mouse and has no use for it, so in most terminals you have to hold Shift to select the seed, which has up to 20 digits. If it let go, many terminals would turn the wheel into `↑` and `↓`.
 
 ## Rules that must always hold
 1. The chance of falling that I'm shown is exact for the cards remaining, my lean and my baskets. So each remaining card is as likely as any other to come next, whatever I've seen in this lane or an earlier one.

@@ -35,8 +35,12 @@ Once the hard cards on one side have gone, it pays to lean that way.
 
 - **The chance.** Each chance that the screen puts in words counts exactly the face-down cards that
   would throw the rider, out of all the face-down cards. That goes for the six in the table, the one
-  on the "Ride on" line and the one above the road cards, and just those cards are marked. The proof
-  stops at the numbers. Their wording, the percentage and their place on the screen are only tested.
+  on the "Ride on" line and the one above the road cards, and just those cards are marked. While you
+  ride, the chance is your own, and it's given whenever another card can come. The proof stops at the
+  numbers and the marks. Their wording, the percentage and their look on the screen are only tested.
+- **Your moves.** After a card that you survive, you have to pick, from any bough into either basket.
+  You may then dismount however far you lean, or ride on if there's another tree. Only a fall or a
+  dismount ends a ride, and no move follows either.
 - **Lean.** A wobble adds the card and the baskets' pull to the lean that you had, and is a fall just
   when that's past 5. A pick adds its bough's reach, and every picked apple moves later wobbles one
   step toward its basket. Until the lane ends, only your own moves change your lean or your baskets.
@@ -61,9 +65,10 @@ of the last.
 - **The screen and the keys.** An onlooker follows both riders through whole games, from nothing but
   the text on the screen, and checks each chance, marked card, lean, tree and store against a tally
   of its own. Two shuffles are also played side by side, and have to look alike in color and motion.
+  `r`, `d`, `n`, space and Enter act just when the bottom line offers them.
 - **The shuffle,** by statistics on 4,000 games. Every card is as likely at every place of every
   lane. No one card says anything of another, beyond being gone, whether that's in its own lane,
   another lane or the next seed's game, and nor does a bough of its lane. These look at two things
   at a time, and would miss a slight bias. The seed itself decides every deck.
-- How the trees are grown, how well the rival plays and how far ahead it looks, and the scoreboard
-  and verdict.
+- How the trees are grown, how well the rival plays and how far ahead it looks, the sum of its
+  store, and the scoreboard and verdict.
