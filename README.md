@@ -31,6 +31,8 @@ Once the hard cards on one side have gone, it pays to lean that way.
 | Space or Enter | Pick. After your ride: watch the rival, skip its ride, go to the next lane |
 | `?`, `n`, `q` | Rules, a new game once one is over, quit |
 
+Capital letters do the same as small ones.
+
 ## What's proved
 
 - **The chance.** Each chance that the screen puts in words counts exactly the face-down cards that
@@ -65,7 +67,8 @@ of the last.
 - **The screen and the keys.** An onlooker follows both riders through whole games, from nothing but
   the text on the screen, and checks each chance, marked card, lean, tree and store against a tally
   of its own. Two shuffles are also played side by side, and have to look alike in color and motion.
-  `r`, `d`, `n`, space and Enter act just when the bottom line offers them.
+  `r`, `d`, `n`, space and Enter act just when the bottom line offers them. Whole games are played
+  side by side with Caps Lock on and off, and have to match after every key.
 - **The shuffle,** by statistics on 4,000 games. Every card is as likely at every place of every
   lane. No one card says anything of another, beyond being gone, whether that's in its own lane,
   another lane or the next seed's game, and nor does a bough of its lane. These look at two things

@@ -2,6 +2,7 @@
 import sockets { FakeSignals }
 import system { FakeEnv, FakeLog, FakeStdin, FakeStdout }
 import unix { FakeTerminal }
+import extra/tui
 
 with Env = FakeEnv.new(),
   Log = FakeLog.new(),
@@ -10,6 +11,16 @@ with Env = FakeEnv.new(),
   Stdout, Console = FakeStdout.new(),
   Terminal = FakeTerminal.new()
 
+const leave_full_screen = "\x1b[?1049l"
+
+// Returns what the terminal showed just before the program put it back.
+fn last_screen() -> Text {
+  var pane = tui.Pane.new(80, 24, 0)
+  (drawn, _) = Stdout.out.cut_bytes(leave_full_screen)
+  _ = pane.push(drawn)
+  pane.frame(0).text()
+}
+
 test "q quits, and the terminal is put back" {
   // If the q were lost, the program would rightly keep running.
   run_as_written()
@@ -17,6 +28,16 @@ test "q quits, and the terminal is put back" {
   Stdin.after(2s, "q")
   expect main() == 0 and Terminal.mode is :normal
   expect Stdout.out.contains("Pick a bough")
+}
+
+test "Q quits from the rules, from the middle of a ride, and on a small terminal" {
+  run_as_written()
+  (keys, columns, shown) =
+    each(("", 80, "Past 5 either way"), (" R", 80, "Pick a bough"), ("", 79, "at least 80 by 24"))
+  Terminal.columns = columns
+  Stdin.after(1s, keys)
+  Stdin.after(2s, "Q")
+  expect main() == 0 and last_screen().contains(shown)
 }
 
 test "it opens on the rules, and --seed chooses the lanes" {

@@ -34,17 +34,17 @@ pub fn show(edit state: App) {
     }
   })
 
-  if ui.is_pressed(:char('q')) { ui.quit() }
+  if is_letter_pressed('q') { ui.quit() }
 }
 
 fn handle_keys(edit state: App) {
   if ui.is_pressed(:char('?')) { state.are_rules_shown = true }
   if state.can_play(:pick(state.cursor)) { handle_picking_keys(edit state) }
-  if state.can_play(:ride_on) and ui.is_pressed(:char('r')) { state.play(:ride_on) }
-  if state.can_play(:dismount) and ui.is_pressed(:char('d')) { state.play(:dismount) }
+  if state.can_play(:ride_on) and is_letter_pressed('r') { state.play(:ride_on) }
+  if state.can_play(:dismount) and is_letter_pressed('d') { state.play(:dismount) }
   if state.game.turn() is :rivals | :lane_over and is_confirmed() { state.go_on() }
   if state.is_rival_riding() and ui.every("rival", rival_pace) { state.move_rival() }
-  if state.game.turn() is :game_over and ui.is_pressed(:char('n')) { state.start_another_game() }
+  if state.game.turn() is :game_over and is_letter_pressed('n') { state.start_another_game() }
 }
 
 fn handle_picking_keys(edit state: App) {
@@ -57,6 +57,11 @@ fn handle_picking_keys(edit state: App) {
   if ui.is_pressed(:left) { state.point_at_basket(:left) }
   if ui.is_pressed(:right) { state.point_at_basket(:right) }
   if is_confirmed() { state.play(:pick(state.cursor)) }
+}
+
+// Takes the small letter or its capital, so that Caps Lock makes no difference.
+fn is_letter_pressed(small: Char) -> Bool {
+  ui.is_pressed(:char(small)) or ui.is_pressed(:char(small.upper_ascii()))
 }
 
 // Neither key ever rides on, so pressing one twice risks nothing.
