@@ -31,7 +31,7 @@ Once the hard cards on one side have gone, it pays to lean that way.
 | Space or Enter | Pick. After your ride: watch the rival, skip its ride, go to the next lane |
 | `?`, `n`, `q` | Rules, a new game once one is over, quit |
 
-Capital letters do the same as small ones.
+Capital letters do the same as small ones. The mouse is left to the terminal.
 
 ## What's proved
 
@@ -73,5 +73,6 @@ of the last.
   lane. No one card says anything of another, beyond being gone, whether that's in its own lane,
   another lane or the next seed's game, and nor does a bough of its lane. These look at two things
   at a time, and would miss a slight bias. The seed itself decides every deck.
+- **The mouse.** Nothing that the program writes from start to quit asks for its reports.
 - How the trees are grown, how well the rival plays and how far ahead it looks, the sum of its
   store, and the scoreboard and verdict.

@@ -68,6 +68,37 @@ test "the terminal is put back after SIGTERM" {
   expect Terminal.mode is :normal and Signals.exit_signal == :term
 }
 
+// Returns each private mode that the program has turned on, as it would by ESC [ ? 1000 ; 1006 h.
+fn modes_turned_on() -> List<Int> {
+  var modes = List<Int>()
+  for sequence in Stdout.out.split('\x1b') {
+    rest = sequence.strip_prefix("[?") else continue
+    end = rest.skip(0, ascii_set("0123456789;"))
+    if rest.get(end) == 'h' {
+      modes.append(rest[..end].split(';').filter_map(n => n.to_int()))
+    }
+  }
+
+  modes
+}
+
+test "from start to quit, the terminal is never asked to report the mouse" {
+  run_as_written()
+  Stdin.after(1s, " " + "r d   ".repeat(5))
+  Terminal.after(2s, 79, 24)
+  Terminal.after(3s, 100, 30)
+  Stdin.after(4s, "\x0c")  // Ctrl-L draws the screen afresh, as does coming back from Ctrl-Z.
+  Stdin.after(5s, "\x1a")
+  Stdin.after(6s, "n?")
+  Stdin.after(7s, "q")
+  expect main() == 0
+
+  // 1049 is the full screen. The others are xterm's mouse reports and their encodings.
+  modes = modes_turned_on()
+  expect modes.has(1049)
+    and not modes.any(mode => mode is 9 | 1000..=1003 | 1005 | 1006 | 1015 | 1016)
+}
+
 test "it says so if there's no terminal" {
   Terminal.attached = false
   expect main() == 1 and Log.lines.any(line => line.contains("can't use the terminal"))
