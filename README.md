@@ -5,8 +5,8 @@ apples as you wobble, and get off before you fall off. A computer rival rides ea
 and the larger store wins.
 
     stet build
-    tmp/main             # new lanes every time
-    tmp/main --seed 7    # the same lanes every time
+    tmp/main             # fresh lanes for every game
+    tmp/main --seed 7    # the same run of games every time: seed 7, then 8, and so on
 
 It needs a UTF-8 terminal of at least 80 by 24.
 

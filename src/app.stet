@@ -10,6 +10,8 @@ const first_cursor = Pick { bough: 1, basket: :left }
 
 pub type App {
   pub readonly seed: u64,
+  // Whether the player chose the first game's seed, and so the whole run of games.
+  is_seed_given: Bool = false,
   pub readonly game: Game,
   // The pick that the rider on the screen is considering.
   pub readonly cursor: Pick = first_cursor,
@@ -25,7 +27,11 @@ pub type App {
     if @game.past == old @game.past { @game.you == old @game.you }
   }
 
-pub fn App.new(seed: u64) -> App { App { seed, game: Game.new(orchard.plant(seed)) } }
+// Draws a fresh seed if none is given.
+pub fn App.new(given_seed: u64?) -> App {
+  seed = given_seed else u64(Random.below(Int.max_value()))
+  App { seed, is_seed_given: given_seed is not none, game: Game.new(orchard.plant(seed)) }
+}
 
 // The seed gives away every deck, so it's only shown once the game is over.
 pub fn App.shown_seed(self) -> u64? {
@@ -93,5 +99,5 @@ pub fn App.go_on(edit self) {
 pub fn App.start_another_game(edit self) {
   require @game.turn() is :game_over
 
-  self = App.new(@seed +% 1)
+  self = App.new(if @is_seed_given { @seed +% 1 } else { none })
 }

@@ -186,7 +186,7 @@ test "a lane's trees say nothing of its cards" {
   }
 }
 
-test "one game's cards say nothing of the next seed's, which n plays" {
+test "one game's cards say nothing of the next seed's, which n plays under --seed" {
   games = sample_games()
   (before, after) = (games[..sampled_games - 1], games[1..])
   seen = List.filled_by(5, lane => cards_of(before, lane)).flat_map(cards => cards)

@@ -35,7 +35,7 @@ fn run_on_screen(edit app: App) -> ui.Ending {
 
 fn main() -> u8 {
   options = cli.read<Options>("high-wheeler") catch e { return cli.report(e) }
-  var app = App.new(options.seed else u64(Random.below(Int.max_value())))
+  var app = App.new(options.seed)
   app.are_rules_shown = true
   ending = run_on_screen(edit app) catch e {
     return io.report(1, "high-wheeler: can't use the terminal: {e}")

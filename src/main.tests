@@ -11,6 +11,8 @@ with Env = FakeEnv.new(),
   Stdout, Console = FakeStdout.new(),
   Terminal = FakeTerminal.new()
 
+// In each lane this rides on, picks and dismounts, and then skips the rival's ride.
+const quick_game = "r d   ".repeat(5)
 const leave_full_screen = "\x1b[?1049l"
 
 // Returns what the terminal showed just before the program put it back.
@@ -84,7 +86,7 @@ fn modes_turned_on() -> List<Int> {
 
 test "from start to quit, the terminal is never asked to report the mouse" {
   run_as_written()
-  Stdin.after(1s, " " + "r d   ".repeat(5))
+  Stdin.after(1s, " {quick_game}")
   Terminal.after(2s, 79, 24)
   Terminal.after(3s, 100, 30)
   Stdin.after(4s, "\x0c")  // Ctrl-L draws the screen afresh, as does coming back from Ctrl-Z.
@@ -117,4 +119,55 @@ test "without --seed, each run has other lanes" {
   }
 
   expect screens.size == 8
+}
+
+// Runs the program afresh, closes the rules, and returns the screen that these keys lead to.
+fn screen_after(keys: Str) -> Text {
+  Stdout.out = []
+  Stdin.after(1s, " {keys}")
+  Stdin.after(5s, "q")  // By now the bicycle is still.
+  expect main() == 0
+  last_screen()
+}
+
+fn seed_on(screen: Str) -> u64? {
+  (_, rest) = screen.cut_text("Seed ")
+  (try (try rest).words().first()).to_u64()
+}
+
+test "a quick game in capitals on seed 7 ends 69 to 10" {
+  run_as_written()
+  Env.arguments = ["--seed", "7"]
+  screen = screen_after(quick_game.upper_ascii())
+  expect screen.contains("The rival wins, 69 to 10") and seed_on(screen) == 7
+}
+
+test "with --seed, every new game has the next seed, and 0 follows the largest" {
+  run_as_written()
+  (first, second, third) = each(("7", u64(8), u64(9)), ("18446744073709551615", u64(0), u64(1)))
+  Env.arguments = ["--seed", first]
+  expect seed_on(screen_after("{quick_game}N{quick_game}")) == second
+  expect seed_on(screen_after("{quick_game}N{quick_game}n{quick_game}")) == third
+}
+
+test "without --seed, each game's seed is a draw of its own, whatever the one before was" {
+  run_as_written()
+  draws: List<Int> = each([7], [7, 500], [7, 41], [7, 41, 3], [7, 41, 900])
+  for draw in draws { Random.below.answer_next(draw) }
+  screen = screen_after(List.filled(draws.size, quick_game).join("n"))
+  expect seed_on(screen) == u64(draws[draws.size - 1])
+  expect Random.below.calls.map(call => call.args.n) == List.filled(draws.size, Int.max_value())
+}
+
+test "the seed on the last screen, given to --seed, brings back that game" {
+  run_as_written()
+  screen = screen_after("{quick_game}n".repeat(each(0..3)) + quick_game)
+  Env.arguments = ["--seed", "{seed_on(screen) else panic("no seed is shown")}"]
+  expect screen_after(quick_game) == screen
+}
+
+test "a new game shows no seed before its last screen" {
+  run_as_written()
+  keys = each("", "r d  ", quick_game.trim_end())
+  expect seed_on(screen_after("{quick_game}n{keys}")) is none
 }
