@@ -22,19 +22,35 @@ pub type App {
 }
   claim if @is_rival_shown { @game.you.ride.is_over() }
   claim every method except [start_another_game] { @game.takes_nothing_back(old @game) }
+  // A game keeps its seed as it does its lanes, so the seed that's shown brings them back.
+  claim every method except [start_another_game] { @seed == old @seed }
+  claim every method { @is_seed_given == old @is_seed_given }
   // Only the player's own moves change their lean or their baskets, until the lane ends.
   claim every method except [play, start_another_game] {
     if @game.past == old @game.past { @game.you == old @game.you }
   }
 
+// Nobody has moved yet, and the lanes come from the seed alone.
+spec fn App.is_at_start(self) -> Bool { @game == Game.new(orchard.plant(@seed)) }
+
 // Draws a fresh seed if none is given.
 pub fn App.new(given_seed: u64?) -> App {
+  claim result.is_at_start() and result.is_seed_given == (given_seed is not none)
+  claim if given_seed is some(given) {
+    result.seed == given
+  } else {
+    any Random.below(limit) returned drawn { limit == Int.max_value() and result.seed == drawn }
+  }
+
   seed = given_seed else u64(Random.below(Int.max_value()))
   App { seed, is_seed_given: given_seed is not none, game: Game.new(orchard.plant(seed)) }
 }
 
 // The seed gives away every deck, so it's only shown once the game is over.
 pub fn App.shown_seed(self) -> u64? {
+  claim (result is not none) == (@game.results().size == @game.lane_names.size)
+  claim if result is some(shown) { shown == @seed }
+
   if @game.turn() is :game_over { @seed } else { none }
 }
 
@@ -98,6 +114,14 @@ pub fn App.go_on(edit self) {
 
 pub fn App.start_another_game(edit self) {
   require @game.turn() is :game_over
+  claim @is_at_start()
+
+  // The last screen showed the old seed, so only a run that the player chose may go on from it.
+  claim if old @is_seed_given {
+    @seed == (old @seed) +% 1
+  } else {
+    any Random.below(limit) returned drawn { limit == Int.max_value() and @seed == drawn }
+  }
 
   self = App.new(if @is_seed_given { @seed +% 1 } else { none })
 }
