@@ -26,6 +26,7 @@ None.
 - Equal stores are a dead heat. The last screen shows the seed of the game that was just played, and no earlier screen does.
 - Without `--seed`, each `n` draws a fresh random seed, as the first game does. With `--seed`, every `n` plays the next seed, and 0 follows the largest.
 - `R`, `D`, `N` and `Q` do just what `r`, `d`, `n` and `q` do, on every screen, even where that's nothing. The bottom line shows small letters.
+- `←`, F2 and F3 reach the game as Esc sequences that end in `D`, `Q` and `R`, and don't count as those letters. But if a slow link holds up the rest of one for over 50 ms after its first or second byte, it reads as typing, and its letter counts.
 - The mouse is the terminal's: the game never asks for its reports, so you can select the seed in the ordinary way. Some terminals then turn the wheel into `↑` and `↓`.
 - On a terminal under 80 by 24, and while the rules are open, the game waits.
 - Nothing is saved, and `q` quits without asking.
