@@ -58,7 +58,7 @@ Capital letters do the same as small ones. The mouse is left to the terminal.
   the seed until the game is over. That's for one picture, with the cursor and the bicycle's sway in
   a given place. That keys and timers don't move those by the order is only tested.
 - **The seed.** A game's lanes come from its seed alone, and neither changes while you play. That
-  seed is handed to the screen just when both riders have finished every lane. If the first seed was
+  seed is offered to the screen just when both riders have finished every lane. If the first seed was
   given, each new game has the next. If not, each game's seed is just a random number that's drawn
   as it starts. That the system's random numbers can't be foretold is assumed. Reading `--seed` and
   printing the seed are only tested.
