@@ -198,3 +198,16 @@ test "no two games have a deck in the same order" {
   decks = sample_games().flat_map(lanes => lanes.map(lane => lane.deck))
   expect Set.of(decks).size == 5 * sampled_games
 }
+
+// Players keep seeds, so a change to the orchard mustn't draw its random numbers differently.
+test "seeds give the trees and shuffles that they always have" {
+  games = sample_games()
+  var checksum = 0
+  for lane in 0..5 {
+    for series in boughs_of(games, lane) + cards_of(games, lane) {
+      for value in series.values { checksum = checksum *% 31 +% value }
+    }
+  }
+
+  expect checksum == -1248604558271490340
+}
