@@ -4,10 +4,11 @@ import extra/term_ui as ui
 import extra/tui { Run }
 import ./balance { Bough, Card, Fruit }
 import ./lane { Attempt, Lane }
+import ./ride { Tree }
 import ./view
 
 fn screen_after(keys: Str, deck: [Card]) -> Text {
-  tree = [Bough { reach: 0, fruit: Fruit { red: 5 } }; 3]
+  tree = Tree { boughs: [Bough { reach: 0, fruit: Fruit { red: 5 } }; 3] }
   rigged = Lane.new("Test Lane", List.filled(10, tree), deck)
   var app = App { seed: 0, game: Game.new([rigged]) }, session = ui.Session.new((80, 24))
   session.send_keys(keys)
@@ -26,7 +27,7 @@ type Sitting { app: App, session: ui.Session }
 // Sits down to two lanes, whose decks begin with `known` and are otherwise shuffled by the seed.
 fn sit_down(seed: u64, known: [Card], unknown: [Card]) -> Sitting {
   var rng = random.new(seed)
-  trees = List.filled(10, [Bough { reach: 0, fruit: Fruit { red: 1 } }; 3])
+  trees = List.filled(10, Tree { boughs: [Bough { reach: 0, fruit: Fruit { red: 1 } }; 3] })
   first = Lane.new("First Lane", trees, known + shuffled(edit rng, unknown))
   second = Lane.new("Second Lane", trees, shuffled(edit rng, known + unknown))
   Sitting { app: App { seed, game: Game.new([first, second]) }, session: ui.Session.new((80, 24)) }

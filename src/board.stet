@@ -33,7 +33,7 @@ fn draw_picks(edit frame: Frame, ride: Ride, cursor: Pick) {
   }
 
   frame.put(left_edge, 3, "  Bough Reach  Left basket Right basket", ink.strong)
-  for index, bough in tree {
+  for index, bough in tree.boughs {
     row = 4 + index
     frame.put(left_edge, row, "{index + 1}", ink.faint)
     draw_bough(edit frame, left_edge + 2, row, bough)
@@ -89,7 +89,12 @@ fn draw_trees_ahead(edit frame: Frame, ride: Ride) {
   for distance, tree in ride.trees_in_sight() {
     column = left_edge + 2 + 16 * distance
     frame.put(column, 8, if distance == 0 { "Next tree" } else { "And then" }, ink.faint)
-    for index, bough in tree { draw_bough(edit frame, column, 9 + index, bough) }
+    for index, bough in tree.boughs { draw_bough(edit frame, column, 9 + index, bough) }
+    if tree.cart is some(side) {
+      frame.put(column, 12, "cart on {side.name}", ink.cart)
+    } else {
+      frame.put(column, 12, "no cart", ink.faint)
+    }
   }
 }
 

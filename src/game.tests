@@ -1,11 +1,12 @@
 import ./balance { Bough, Card, Fruit }
 import ./orchard
-import ./ride { Pick }
+import ./ride { Pick, Tree }
 
 const pick_right: Move = :pick(Pick { bough: 0, basket: :right })
 
 fn lane_of(deck: [Card]) -> Lane {
-  Lane.new("Test Lane", List.filled(2, [Bough { reach: 0, fruit: Fruit { red: 3 } }; 3]), deck)
+  tree = Tree { boughs: [Bough { reach: 0, fruit: Fruit { red: 3 } }; 3] }
+  Lane.new("Test Lane", [tree, tree], deck)
 }
 
 fn Game.play_all(edit self, moves: [Move]) {

@@ -9,6 +9,7 @@ pub const safe = Style { color: :green }
 pub const danger = Style { color: :red, bold: true }
 pub const red_apple = Style { color: :red }
 pub const gold = Style { color: :yellow, bold: true }
+pub const cart = Style { color: :yellow }
 pub const your_coat = Style { color: :cyan, bold: true }
 pub const rivals_coat = Style { color: :magenta, bold: true }
 

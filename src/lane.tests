@@ -4,7 +4,7 @@ import ./orchard
 const bough = Bough { reach: 1, fruit: Fruit { red: 2 } }
 
 fn attempt_at(deck: [Card]) -> Attempt {
-  Attempt.new(Lane.new("Test Lane", List.filled(deck.size, [bough; 3]), deck))
+  Attempt.new(Lane.new("Test Lane", List.filled(deck.size, Tree { boughs: [bough; 3] }), deck))
 }
 
 test "cards come up in the lane's order, though the ride lists them sorted" {
@@ -73,7 +73,7 @@ fn boughs_of(games: [List<Lane>], lane: Int) -> List<Series> {
   for tree in 0..orchard.trees_per_lane {
     for index in 0..3 {
       name = "bough {index + 1} of tree {tree + 1} of lane {lane + 1}"
-      boughs = games.map(lanes => lanes[lane].trees[tree][index])
+      boughs = games.map(lanes => lanes[lane].trees[tree].boughs[index])
       all.push(Series { name: "the reach of {name}", values: boughs.map(each => Int(each.reach)) })
       all.push(Series {
         name: "the points of {name}",
@@ -210,4 +210,12 @@ test "seeds give the trees and shuffles that they always have" {
   }
 
   expect checksum == -1248604558271490340
+}
+
+test "whatever the seed, carts stand at trees 2, 5 and 8, on alternate sides" (seed: u64) {
+  carts =
+    orchard.plant(seed).map(lane => { lane.trees.map(tree => tree.cart?.name else "-").join(" ") })
+
+  (odd, even) = ("- left - - right - - left - -", "- right - - left - - right - -")
+  expect carts == [odd, even, odd, even, odd]
 }

@@ -1,8 +1,8 @@
 // Lays out the lanes of a game from a seed.
 import random { Rng }
-import ./balance { Bough, Card, Fruit, Reach }
+import ./balance { Bough, Card, Fruit, Reach, Side }
 import ./lane { Lane }
-import ./ride { Tree }
+import ./ride { Tree, boughs_per_tree }
 
 pub const trees_per_lane = 10
 const trees_without_gold = 3
@@ -18,10 +18,23 @@ const roads: List<Road> = [
   Road { name: "Cider Cobbles", cards: [-5, -5, -4, -3, -3, -2, -2, -1, 1, 2, 2, 3, 3, 4, 5, 5] },
 ]
 
+// Lanes and trees are counted from 1 here, as they are on the screen.
+table cart_at(lane: Int, tree: Int) -> Side? {
+  1 or 3 or 5 | 2 or 8 => :left
+  1 or 3 or 5 | 5      => :right
+  2 or 4      | 2 or 8 => :right
+  2 or 4      | 5      => :left
+  _           | _      => none
+}
+
 pub fn plant(seed: u64) -> List<Lane> {
   var rng = random.new(seed), lanes = List<Lane>()
-  for road in roads {
-    trees = List.filled_by(trees_per_lane, position => grow_tree(edit rng, position))
+  for index, road in roads {
+    trees = List.filled_by(trees_per_lane, position => Tree {
+      boughs: grow_boughs(edit rng, position),
+      cart: cart_at(lane: index + 1, tree: position + 1),
+    })
+
     var deck = copy road.cards
     rng.shuffle(edit deck)
     lanes.push(Lane.new(road.name, trees, deck))
@@ -32,7 +45,7 @@ pub fn plant(seed: u64) -> List<Lane> {
 
 // A tree's boughs run from the top down. The higher ones bear more and are a longer reach, and
 // trees bear more the further down the lane they are, to tempt the rider on.
-fn grow_tree(edit rng: Rng, position: Int) -> Tree {
+fn grow_boughs(edit rng: Rng, position: Int) -> [Bough; boughs_per_tree] {
   side = rng.between(0, 1) * 2 - 1
   middle_apples = 2 + extra_apple(edit rng, position)
   is_golden = position >= trees_without_gold and rng.below(10) < 3

@@ -17,7 +17,7 @@ test "each lane has its road's cards and ten trees" (seed: u64) {
 test "a higher bough is worth more, and the top two are on opposite sides" (seed: u64) {
   var rng = random.new(seed)
   for position in 0..trees_per_lane {
-    [top, middle, low] = grow_tree(edit rng, position)
+    [top, middle, low] = grow_boughs(edit rng, position)
     expect top.fruit.points() > middle.fruit.points() > low.fruit.points() > 0
     expect top.reach * middle.reach < 0 and top.fruit.weight() <= 5
   }

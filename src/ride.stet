@@ -7,7 +7,9 @@ pub const boughs_per_tree = 3
 // How many trees a rider can see beyond the one that they're under.
 pub const sight = 2
 
-pub type Tree = [Bough; boughs_per_tree]
+// `cart` is the side of the road where this tree's cart stands, if it has one.
+pub data Tree { boughs: [Bough; boughs_per_tree], cart: Side? = none }
+
 pub type BoughIndex = Int where 0 <= it < boughs_per_tree
 pub data Pick { bough: BoughIndex, basket: Side }
 pub type Move = ride_on | pick(Pick) | dismount
@@ -46,6 +48,9 @@ pub fn Ride.tree_count(self) -> Size { @trees.size }
 
 // Returns the tree that the rider is under, or none before the first card.
 pub fn Ride.tree(self) -> Tree? { @trees.get(@drawn.size - 1) }
+
+// Returns the side of the cart at the rider's tree, if there's one.
+pub fn Ride.cart(self) -> Side? { @tree()?.cart }
 
 pub fn Ride.trees_in_sight(self) -> [Tree] { @trees[@drawn.size..].first_items(sight) }
 
@@ -87,9 +92,10 @@ pub spec fn Ride.is_exact(self, chance: Chance, balance: Balance) -> Bool {
 // Returns the balance that a pick would leave.
 pub fn Ride.balance_after(self, pick: Pick) -> Balance {
   require @stage is :picking
-  claim @tree() is some(tree) and result == @balance.after_pick(tree[pick.bough], pick.basket)
+  claim @tree() is some(tree)
+    and result == @balance.after_pick(tree.boughs[pick.bough], pick.basket)
 
-  @balance.after_pick(@trees[@drawn.size - 1][pick.bough], pick.basket)
+  @balance.after_pick(@trees[@drawn.size - 1].boughs[pick.bough], pick.basket)
 }
 
 pub fn Ride.pick(edit self, pick: Pick) {

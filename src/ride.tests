@@ -1,10 +1,12 @@
 import ./balance { Fruit }
 
-const apple_tree: Tree = [
-  Bough { reach: 3, fruit: Fruit { golden: 1 } },
-  Bough { reach: -2, fruit: Fruit { red: 2 } },
-  Bough { reach: 0, fruit: Fruit { red: 1 } },
-]
+const apple_tree = Tree {
+  boughs: [
+    Bough { reach: 3, fruit: Fruit { golden: 1 } },
+    Bough { reach: -2, fruit: Fruit { red: 2 } },
+    Bough { reach: 0, fruit: Fruit { red: 1 } },
+  ],
+}
 
 fn start(trees: Size) -> Ride { Ride.new(List.filled(trees, apple_tree), [4, -1, 0, -1, 2]) }
 

@@ -108,7 +108,7 @@ fn value_of_riding_on(balance: Balance, cards: [Card], trees: [Tree]) -> F64 {
     wobbled = balance.after_wobble(card)
     rest = cards[..at] + cards[at + 1..]
     var best = 0.0
-    for bough in tree {
+    for bough in tree.boughs {
       for basket in Side.all {
         best = max(best, value(wobbled.after_pick(bough, basket), rest, trees[1..]))
       }

@@ -2,7 +2,9 @@ import ./balance { Bough, Fruit }
 import ./lane { Lane }
 import ./orchard
 
-fn tree_of(reach: Int, red: Size) -> Tree { [Bough { reach, fruit: Fruit { red } }; 3] }
+fn tree_of(reach: Int, red: Size) -> Tree {
+  Tree { boughs: [Bough { reach, fruit: Fruit { red } }; 3] }
+}
 
 // Returns an attempt that has drawn the first card, and is about to pick.
 fn under_first_tree(trees: [Tree], deck: [Card]) -> Attempt {
@@ -42,7 +44,7 @@ test "it fills the basket that offsets its reach" {
 
 test "at the last tree it reaches for the most points" {
   var tree = tree_of(0, 4)
-  tree[1] = Bough { reach: 4, fruit: Fruit { golden: 1 } }
+  tree.boughs[1] = Bough { reach: 4, fruit: Fruit { golden: 1 } }
   expect choose(under_first_tree([tree], [5]).ride) is :pick(Pick { bough: 1, .. })
 }
 

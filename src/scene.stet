@@ -1,6 +1,6 @@
 // The picture of a ride: the orchard, the boughs in reach, and the rider among them.
 import extra/tui { Frame, Style }
-import ./balance { Bough }
+import ./balance { Bough, Side }
 import ./bicycle { Pose }
 import ./dots { Point, Sketch }
 import ./ink
@@ -32,6 +32,8 @@ pub fn picture(ride: Ride, cursor: Pick, tilt: F64, coat: Style) -> Frame {
     bicycle.draw_rider(edit frame, pose, target, coat)
   }
 
+  // A fallen rider mustn't hide the cart, and the cart mustn't hide any fruit.
+  if ride.cart() is some(side) { draw_cart(edit frame, side) }
   if ride.stage is :fallen and tilt.abs() > spilling_tilt {
     draw_spill(edit frame, ride)
   } else {
@@ -43,7 +45,7 @@ pub fn picture(ride: Ride, cursor: Pick, tilt: F64, coat: Style) -> Frame {
 }
 
 fn boughs_in_reach(ride: Ride) -> List<Bough> {
-  if ride.stage is :picking and ride.tree() is some(tree) { copy tree[..] } else { [] }
+  if ride.stage is :picking and ride.tree() is some(tree) { copy tree.boughs[..] } else { [] }
 }
 
 // The tilt that the bicycle settles at.
@@ -80,6 +82,14 @@ fn draw_orchard(edit frame: Frame, tree_number: Int) {
 
     frame.put(column, depth, "{fringe[pattern]}", leaves)
     frame.put(column, rows - 1, "{ruts[pattern]}", leaves)
+  }
+}
+
+// It stands in front of a trunk, clear of the wheel and of a rider who has stepped down.
+fn draw_cart(edit frame: Frame, side: Side) {
+  for row, line in ["╓────╖", "║cart║", "╚O══O╝"] {
+    column = if side is :left { 0 } else { columns - line.char_count() }
+    frame.put(column, rows - 4 + row, line, ink.cart)
   }
 }
 

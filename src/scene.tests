@@ -1,11 +1,13 @@
 import ./balance { Card, Fruit }
 import ./ride { Tree }
 
-const apple_tree: Tree = [
-  Bough { reach: 4, fruit: Fruit { golden: 1 } },
-  Bough { reach: -2, fruit: Fruit { red: 4 } },
-  Bough { reach: 0, fruit: Fruit { red: 1 } },
-]
+const apple_tree = Tree {
+  boughs: [
+    Bough { reach: 4, fruit: Fruit { golden: 1 } },
+    Bough { reach: -2, fruit: Fruit { red: 4 } },
+    Bough { reach: 0, fruit: Fruit { red: 1 } },
+  ],
+}
 
 const middle_left = Pick { bough: 1, basket: :left }
 
@@ -42,4 +44,33 @@ test "a fall scatters every apple" {
   ride.pick(middle_left)
   ride.wobble(-5)
   expect text_of(ride).count("●") == 4 and not text_of(ride).contains("╰")
+}
+
+test "a cart stands on its side just while the rider is at its tree, however they leave it" {
+  side = each(Side.all)
+  card: Card = each(-5, 0, 5)
+  var ride = Ride.new([Tree { ..apple_tree, cart: side }, apple_tree], [card, 0])
+  expect not text_of(ride).contains("cart")
+
+  ride.wobble(card)
+  var screens: List<Text> = [text_of(ride)]
+  ride.pick(Pick { bough: 2, basket: side })
+  var dismounted = copy ride
+  dismounted.dismount()
+  screens.append([text_of(ride), text_of(dismounted)])
+  expect screens.all(screen => (column_of(screen, "cart") < columns / 2) == (side is :left))
+
+  ride.wobble(0)
+  expect not text_of(ride).contains("cart")
+}
+
+test "a cart can still be seen when a rider falls at its tree" {
+  (side, basket) = (each(Side.all), each(Side.all))
+  card: Card = if basket is :left { -5 } else { 5 }
+  var ride = Ride.new([apple_tree, Tree { ..apple_tree, cart: side }], [0, card])
+  ride.wobble(0)
+  ride.pick(Pick { bough: 1, basket })
+  ride.wobble(card)
+  expect ride.stage is :fallen
+  expect (column_of(text_of(ride), "cart") < columns / 2) == (side is :left)
 }

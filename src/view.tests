@@ -324,3 +324,12 @@ test "Caps Lock makes no difference to any screen of a whole game" (seed: u64) {
     expect small.state == capital.state
   }
 }
+
+fn carts_ahead(screen: Str) -> (Text, Text) { (part(screen, 12, 42, 58), part(screen, 12, 58, 80)) }
+
+test "each tree ahead says whether it has a cart, and on which side" {
+  var player = sit_down(7)
+  expect carts_ahead(player.press("")) == ("no cart", "cart on left")
+  expect carts_ahead(player.press("r")) == ("cart on left", "no cart")
+  expect carts_ahead(player.press(" d   ")) == ("no cart", "cart on right")
+}

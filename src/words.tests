@@ -1,12 +1,12 @@
 import ./balance { Bough }
 import ./lane { Lane }
-import ./ride { Pick }
+import ./ride { Pick, Tree }
 
 fn bough_of(red: Size) -> Bough { Bough { reach: 0, fruit: Fruit { red } } }
 
 // Plays a game of one tree, whose boughs have 1, 2 and 3 apples. The rival takes the 3.
 fn verdict_after_picking(bough: Int) -> Text {
-  tree = [bough_of(1), bough_of(2), bough_of(3)]
+  tree = Tree { boughs: [bough_of(1), bough_of(2), bough_of(3)] }
   var game = Game.new([Lane.new("Test Lane", [tree], [0])])
   game.play(:ride_on)
   game.play(:pick(Pick { bough, basket: :left }))
@@ -21,7 +21,7 @@ test "the larger store wins, and equal stores tie" {
 }
 
 test "the player wins if the rival falls" {
-  tree = [bough_of(1); 3]
+  tree = Tree { boughs: [bough_of(1); 3] }
   var game = Game.new([Lane.new("Test Lane", [tree, tree], [5, 5, -5, -5, -5])])
   game.play(:ride_on)
   game.play(:pick(Pick { bough: 0, basket: :left }))
