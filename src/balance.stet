@@ -25,6 +25,10 @@ pub data Bough { reach: Reach, fruit: Fruit }
 
 pub data Balance { lean: Int = 0, left: Fruit = Fruit {}, right: Fruit = Fruit {} }
 
+pub fn Balance.basket(self, side: Side) -> Fruit {
+  if side is :left { @left } else { @right }
+}
+
 // How far the heavier basket drags the rider in each wobble.
 pub fn Balance.pull(self) -> Int { @right.weight() - @left.weight() }
 
@@ -56,6 +60,19 @@ pub fn Balance.after_pick(self, bough: Bough, basket: Side) -> Balance {
     :left => Balance { ..self, lean, left: @left.plus(bough.fruit) }
     :right => Balance { ..self, lean, right: @right.plus(bough.fruit) }
   }
+}
+
+pub fn Balance.after_tip(self, basket: Side) -> Balance {
+  match basket {
+    :left => Balance { ..self, left: Fruit {} }
+    :right => Balance { ..self, right: Fruit {} }
+  }
+}
+
+// Returns the basket that could be tipped, which is none if there's no cart or nothing to tip.
+pub fn Balance.basket_to_tip(self, cart: Side?) -> Side? {
+  side = try cart
+  if @basket(side).weight() > 0 { side } else { none }
 }
 
 pub fn Balance.is_toppled_by(self, card: Card) -> Bool {

@@ -81,9 +81,8 @@ fn outcome(ride: Ride) -> Outcome {
 pub fn Game.play(edit self, move: Move) {
   require @you.ride.allows(move)
 
-  // Dismounting stores all that's carried. No other move changes the store, even if it's a fall.
-  claim @your_store()
-    == (old self).your_store() + if move is :dismount { old @you.ride.balance.points() } else { 0 }
+  // Only a tip or a dismount changes the store. A fall doesn't.
+  claim @your_store() == (old self).your_store() + (old @you.ride).stored_by(move)
   claim @your_store() >= (old self).your_store()
   claim @rivals_store() == (old self).rivals_store()
   claim @you == (old @you).after(move) and @past == old @past

@@ -43,11 +43,13 @@ pub fn Attempt.play(edit self, move: Move) {
 
   claim if move is :pick(pick) {
     @ride.balance == (old @ride).balance_after(pick)
+  } else if move is :tip {
+    (old @ride).cart() is some(side) and @ride.balance == (old @ride.balance).after_tip(side)
   } else {
     @ride.balance.left == old @ride.balance.left and @ride.balance.right == old @ride.balance.right
   }
 
-  claim @ride.stored() == if move is :dismount { old @ride.balance.points() } else { 0 }
+  claim @ride.stored() == (old @ride).stored() + (old @ride).stored_by(move)
 
   // Only a fall or a dismount ends a ride.
   claim @ride.is_over() == (@ride.stage is :fallen or move is :dismount)
@@ -67,6 +69,7 @@ pub fn Attempt.play(edit self, move: Move) {
   match move {
     :ride_on => @ride.wobble(@face_down.remove(0))
     :pick(pick) => @ride.pick(pick)
+    :tip => @ride.tip()
     :dismount => @ride.dismount()
   }
 }

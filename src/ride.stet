@@ -12,8 +12,11 @@ pub data Tree { boughs: [Bough; boughs_per_tree], cart: Side? = none }
 
 pub type BoughIndex = Int where 0 <= it < boughs_per_tree
 pub data Pick { bough: BoughIndex, basket: Side }
-pub type Move = ride_on | pick(Pick) | dismount
+pub type Move = ride_on | pick(Pick) | tip | dismount
 pub type Stage = deciding | picking | dismounted | fallen
+
+// A basket that has been tipped into a cart. Trees are counted from 1.
+pub data Tip { tree: Size, points: Int }
 
 // Each card that's drawn brings the rider to the next tree.
 pub type Ride {
@@ -21,6 +24,7 @@ pub type Ride {
   pub readonly cards: List<Card>,
   pub readonly drawn: List<Card> = [],
   pub readonly balance: Balance = Balance {},
+  pub readonly tips: List<Tip> = [],
   pub readonly stage: Stage = :deciding,
 }
   // The cards never run out before the trees do.
@@ -35,9 +39,10 @@ pub fn Ride.new(trees: [Tree], deck: [Card]) -> Ride {
 
 pub spec fn Ride.has_trees(self, trees: [Tree]) -> Bool { @trees == trees }
 
-// A rider makes two moves at each tree, which are to ride to it and to pick.
+// A rider makes two moves at each tree, which are to ride to it and to pick, and a third if they
+// tip.
 pub spec fn Ride.moves_made(self) -> Int {
-  match @stage {
+  @tips.size + match @stage {
     :picking | :fallen => 2 * @drawn.size - 1
     :deciding => 2 * @drawn.size
     :dismounted => 2 * @drawn.size + 1
@@ -63,17 +68,34 @@ pub fn Ride.allows(self, move: Move) -> Bool {
   match move {
     :ride_on => @stage is :deciding and @drawn.size < @trees.size
     :pick(_) => @stage is :picking
+    :tip => @stage is :deciding and @balance.basket_to_tip(@cart()) is not none
     :dismount => @stage is :deciding and @drawn.size > 0
   }
 }
 
+// Returns the tip that the rider has made at the tree that they're under, if they have.
+pub fn Ride.tip_made_here(self) -> Tip? { @tips.last_where(tip => tip.tree == @drawn.size) }
+
+pub fn Ride.tipped(self) -> Int { @tips.sum(tip => tip.points) }
+
 // The points that this ride has stored.
 pub fn Ride.stored(self) -> Int {
-  claim result == if @stage is :dismounted { @balance.points() } else { 0 }
+  claim result == @tipped() + if @stage is :dismounted { @balance.points() } else { 0 }
 
   match @stage {
-    :dismounted => @balance.points()
-    :deciding | :picking | :fallen => 0
+    :dismounted => @tipped() + @balance.points()
+    :deciding | :picking | :fallen => @tipped()
+  }
+}
+
+// What a move has to add to the store, as the player is told it.
+pub spec fn Ride.stored_by(self, move: Move) -> Int {
+  left = @balance.left.red + 5 * @balance.left.golden
+  right = @balance.right.red + 5 * @balance.right.golden
+  match move {
+    :ride_on | :pick(_) => 0
+    :tip => if @cart() == :left { left } else { right }
+    :dismount => left + right
   }
 }
 
@@ -118,6 +140,14 @@ pub fn Ride.wobble(edit self, card: Card) {
   @balance = @balance.after_wobble(card)
   @cards.remove(@cards.find(card) else panic("the card was required to be there"))
   @drawn.push(card)
+}
+
+pub fn Ride.tip(edit self) {
+  require @allows(:tip)
+
+  side = @cart() else panic("a rider who may tip is at a cart")
+  @tips.push(Tip { tree: @drawn.size, points: @balance.basket(side).points() })
+  @balance = @balance.after_tip(side)
 }
 
 pub fn Ride.dismount(edit self) {

@@ -11,7 +11,7 @@ const apple_tree = Tree {
 fn start(trees: Size) -> Ride { Ride.new(List.filled(trees, apple_tree), [4, -1, 0, -1, 2]) }
 
 fn allowed(ride: Ride) -> List<Move> {
-  moves: List<Move> = [:ride_on, :pick(Pick { bough: 0, basket: :left }), :dismount]
+  moves: List<Move> = [:ride_on, :pick(Pick { bough: 0, basket: :left }), :tip, :dismount]
   moves.filter(move => ride.allows(move))
 }
 
@@ -56,4 +56,45 @@ test "a rider sees two trees ahead, or as many as are left" {
   expect ride.trees_in_sight().size == min(ride.tree_count(), 2)
   ride.wobble(0)
   expect ride.trees_in_sight().size == min(ride.tree_count() - 1, 2)
+}
+
+// Returns a ride that's about to pick at a cart, with a golden apple in its left basket.
+fn at_cart(side: Side) -> Ride {
+  var ride = Ride.new([apple_tree, Tree { ..apple_tree, cart: side }, apple_tree], [-1, -1, 0, 5])
+  ride.wobble(-1)
+  ride.pick(Pick { bough: 0, basket: :left })
+  ride.wobble(0)
+  ride
+}
+
+test "a tip follows the pick, stores the basket on the cart's side, and changes nothing else" {
+  var ride = at_cart(each(Side.all))
+  expect allowed(ride) is [:pick(_)]
+  ride.pick(Pick { bough: 1, basket: :right })
+  expect allowed(ride) == [:ride_on, :tip, :dismount]
+  ride.tip()
+  expect allowed(ride) == [:ride_on, :dismount] and ride.cards == [-1, 5]
+  expect (ride.stored(), ride.balance)
+    == if ride.cart() == :left {
+      (5, Balance { lean: -1, right: Fruit { red: 2 } })
+    } else {
+      (2, Balance { lean: -1, left: Fruit { golden: 1 } })
+    }
+}
+
+test "an empty basket can't be tipped" {
+  var ride = at_cart(:right)
+  ride.pick(Pick { bough: 1, basket: :left })
+  expect allowed(ride) == [:ride_on, :dismount]
+}
+
+test "what's been tipped isn't spilled by a fall, or stored again by a dismount" {
+  var ride = at_cart(:left)
+  ride.pick(Pick { bough: 1, basket: :right })
+  ride.tip()
+  var fallen = copy ride
+  fallen.wobble(5)
+  expect fallen.stage is :fallen and fallen.stored() == 5 and fallen.balance.points() == 2
+  ride.dismount()
+  expect ride.stored() == 7
 }

@@ -4,7 +4,7 @@ import ./game { Game, Outcome }
 import ./ink
 
 const left_edge = 41
-const your_column = 56
+const your_column = 55
 const rivals_column = 68
 
 pub fn draw(edit frame: Frame, game: Game, seed: u64?) {
@@ -34,12 +34,8 @@ pub fn draw(edit frame: Frame, game: Game, seed: u64?) {
 }
 
 fn draw_outcome(edit frame: Frame, column: Int, row: Int, outcome: Outcome, other: Outcome) {
-  if outcome.has_fallen {
-    frame.put(column - 1, row, "fell", ink.danger)
-  } else {
-    style = if outcome.stored > other.stored { ink.gold } else { ink.plain }
-    frame.put(column, row, "{outcome.stored}".pad_start(3), style)
-  }
-
+  style = if outcome.stored > other.stored { ink.gold } else { ink.plain }
+  frame.put(column, row, "{outcome.stored}".pad_start(3), style)
+  if outcome.has_fallen { frame.append(" fell", ink.danger) }
   frame.append(" ♣{outcome.trees}", ink.faint)
 }

@@ -139,7 +139,7 @@ fn Player.watch_rival(edit self) -> Onlooker {
 
 // How the scoreboard has to put a ride.
 fn score_of(ride: Onlooker) -> Text {
-  "{if ride.has_fallen { "fell" } else { "{ride.points()}" }} ♣{ride.drawn.size}"
+  "{ride.points()}{if ride.has_fallen { " fell" } else { "" }} ♣{ride.drawn.size}"
 }
 
 const lane_names: List<Text> = [
@@ -159,7 +159,7 @@ test "an onlooker agrees with every chance, card and store of a whole game" (see
     rivals += rival.points()
     screen = player.press("")
     expect screen.contains("Stored: you {yours}, rival {rivals}")
-    expect part(screen, 5 + lane, 55, 66) == score_of(you)
+    expect part(screen, 5 + lane, 55, 67) == score_of(you)
     expect part(screen, 5 + lane, 67, 80) == score_of(rival)
     expect part(screen, 11, 55, 66) == "{yours}" and part(screen, 11, 67, 80) == "{rivals}"
 
@@ -202,7 +202,7 @@ test "five lanes end in a verdict, and n starts a game on other lanes" {
   screen = player.press("r3 d   ".repeat(5))
   rivals = player.state.game.rivals_store()
   expect screen.contains("The rival wins, {rivals} to 5") and screen.contains("Seed 1")
-  expect screen.contains("Cider Cobbles    1 ♣1")
+  expect screen.contains("Cider Cobbles   1 ♣1")
   expect player.press("n").contains("Stored: you 0, rival 0") and player.state == App.new(2)
 }
 
