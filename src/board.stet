@@ -15,6 +15,15 @@ pub fn draw(edit frame: Frame, ride: Ride, cursor: Pick, balance: Balance) {
     :fallen => frame.put(left_edge + 2, 4, "Over you go! Your store is safe.", ink.danger)
   }
 
+  if ride.is_over() and not ride.tips.is_empty() {
+    frame.put(
+      left_edge + 2,
+      5,
+      "Already stored by tipping: {words.points(ride.tipped())}",
+      ink.plain,
+    )
+  }
+
   draw_trees_ahead(edit frame, ride)
   draw_balance(edit frame, balance, balance_title(ride.stage))
 }
@@ -40,6 +49,20 @@ fn draw_picks(edit frame: Frame, ride: Ride, cursor: Pick) {
     for basket in Side.all {
       draw_pick(edit frame, ride, Pick { bough: BoughIndex(index), basket }, cursor)
     }
+  }
+
+  draw_tip_after_pick(edit frame, ride, cursor)
+}
+
+// At a cart, draws what a tip would store and the chance that it would leave, if this pick is made.
+fn draw_tip_after_pick(edit frame: Frame, ride: Ride, pick: Pick) {
+  require ride.stage is :picking
+
+  side = ride.cart() else return
+  if ride.forecast_tip(ride.balance_after(pick)) is some(forecast) {
+    frame.put(left_edge, 7, words.tip_after_pick(forecast), ink.cart)
+  } else {
+    frame.put(left_edge, 7, "There'd be nothing to tip on the {side.name}", ink.faint)
   }
 }
 
@@ -82,6 +105,11 @@ fn draw_decision(edit frame: Frame, ride: Ride) {
   if ride.allows(:dismount) {
     frame.put(left_edge, 5, "Dismount  ", ink.strong)
     frame.append("store {words.points(ride.balance.points())}", ink.plain)
+  }
+
+  if ride.forecast_tip(ride.balance) is some(forecast) {
+    frame.put(left_edge, 6, "Tip       ", ink.strong)
+    frame.append(words.tip_now(forecast), ink.cart)
   }
 }
 

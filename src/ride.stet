@@ -18,6 +18,9 @@ pub type Stage = deciding | picking | dismounted | fallen
 // A basket that has been tipped into a cart. Trees are counted from 1.
 pub data Tip { tree: Size, points: Int }
 
+// What a tip would store, and the chance of falling that it would leave.
+pub data TipForecast { points: Int, chance: Chance }
+
 // Each card that's drawn brings the rider to the next tree.
 pub type Ride {
   trees: List<Tree>,
@@ -118,6 +121,15 @@ pub fn Ride.balance_after(self, pick: Pick) -> Balance {
     and result == @balance.after_pick(tree.boughs[pick.bough], pick.basket)
 
   @balance.after_pick(@trees[@drawn.size - 1].boughs[pick.bough], pick.basket)
+}
+
+// Returns none if a rider with this balance would have nothing to tip here, or there's no cart.
+pub fn Ride.forecast_tip(self, balance: Balance) -> TipForecast? {
+  side = try balance.basket_to_tip(@cart())
+  TipForecast {
+    points: balance.basket(side).points(),
+    chance: balance.after_tip(side).chance_of_falling(@cards),
+  }
 }
 
 pub fn Ride.pick(edit self, pick: Pick) {

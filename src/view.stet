@@ -41,6 +41,7 @@ fn handle_keys(edit state: App) {
   if ui.is_pressed(:char('?')) { state.are_rules_shown = true }
   if state.can_play(:pick(state.cursor)) { handle_picking_keys(edit state) }
   if state.can_play(:ride_on) and is_letter_pressed('r') { state.play(:ride_on) }
+  if state.can_play(:tip) and is_letter_pressed('t') { state.play(:tip) }
   if state.can_play(:dismount) and is_letter_pressed('d') { state.play(:dismount) }
   if state.game.turn() is :rivals | :lane_over and is_confirmed() { state.go_on() }
   if state.is_rival_riding() and ui.every("rival", rival_pace) { state.move_rival() }
@@ -80,6 +81,7 @@ fn key_hints(state: App) -> List<(Text, Text)> {
   }
 
   if state.can_play(:ride_on) { hints.push(("r", "ride on")) }
+  if state.can_play(:tip) { hints.push(("t", "tip")) }
   if state.can_play(:dismount) { hints.push(("d", "dismount")) }
   match state.game.turn() {
     :yours => {}

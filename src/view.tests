@@ -191,7 +191,7 @@ test "watching the rival and skipping its ride end the same way, whatever keys a
   watcher.press("r1 d ")
   for _ in 0..30 {
     watcher.session.advance(rival_pace)
-    watcher.press("3rdn{right}")
+    watcher.press("3rtdn{right}")
   }
 
   expect skipper.press("r1 d  ").contains("next lane") and skipper.state.game == watcher.state.game
@@ -222,6 +222,7 @@ test "no keys take anything out of the store, until a new game" (seed: u64, choi
 // The keys that can change the game, each with the hint that offers it.
 const keys_and_hints: List<(Text, Text)> = [
   ("r", "r ride on"),
+  ("t", "t tip"),
   ("d", "d dismount"),
   ("n", "n new game"),
   (" ", "space "),
@@ -316,7 +317,7 @@ test "Caps Lock makes no difference to any screen of a whole game" (seed: u64) {
   set_time_limit(120s)
   var small = sit_down(seed), capital = sit_down(seed), rng = random.stream(seed, 1)
   while small.state.seed == seed {
-    key = rng.choice("rrddnn    13?".char_list()) else panic("there are keys")
+    key = rng.choice("rrttddnn    13?".char_list()) else panic("there are keys")
     size = (if rng.chance(0.1) { 79 } else { 80 }, 24)
     small.session.resize(size)
     capital.session.resize(size)
@@ -332,4 +333,113 @@ test "each tree ahead says whether it has a cart, and on which side" {
   expect carts_ahead(player.press("")) == ("no cart", "cart on left")
   expect carts_ahead(player.press("r")) == ("cart on left", "no cart")
   expect carts_ahead(player.press(" d   ")) == ("no cart", "cart on right")
+}
+
+// These ride on, and then pick from a bough into the left or the right basket.
+fn to_left(bough: Int) -> Text { "r{bough}{left} " }
+
+fn to_right(bough: Int) -> Text { "r{bough}{right} " }
+
+fn expect_shown(screen: Str, texts: List<Text>) {
+  for text in texts { expect screen.contains(text) }
+}
+
+fn Player.expect_no_tip(edit self) {
+  (screen, before) = (@press(""), @state)
+  expect not screen.contains("t tip") and not screen.contains("Tip ")
+  expect @press("tT") == screen and @state == before
+}
+
+test "a tip is foretold before the pick and after it, and does just what was foretold" {
+  var player = sit_down(7)
+  expect_shown(player.press("{to_right(3)}r2{left}"), [
+    "[ 2 in 14 ]",
+    "A tip would store 2 and leave 0 in 14",
+  ])
+  player.expect_no_tip()
+
+  screen = player.press(" ")
+  expect_shown(screen, [
+    "Ride on   2 in 14",
+    "┃←4┃ ┃←3┃ │←2│",
+    "Tip       store 2 points, then 0 in 14",
+  ])
+  expect part(screen, 23, 0, 80) == "r ride on   t tip   d dismount   ? rules   q quit"
+  expect player.press(" \r") == screen and player.press("?t?") == screen
+
+  expect_shown(player.press(each("t", "T")), [
+    "Stored: you 2,",
+    "Carrying: 1 point",
+    "Lean ←2",
+    "Basket pull 1→",
+    "Chance of falling: 0 in 14",
+    "You tip the basket and store 2 points.",
+  ])
+  player.expect_no_tip()
+}
+
+test "a ride with two tips and a dismount scores all three" {
+  var player = sit_down(7)
+  screen = player.press("{to_right(3)}{to_left(2)}t{to_left(2)}")
+  expect screen.contains("Tree 3/10") and not screen.contains("You tip")
+  player.expect_no_tip()
+  expect_shown(player.press(to_right(1).repeat(2)), [
+    "Ride on   6 in 11",
+    "Right 1● 2★",
+    "Tip       store 11 points, then 2 in 11",
+  ])
+  expect_shown(player.press("t"), [
+    "store 11 points.", "Stored: you 13,", "Ride on   2 in 11", "Lean 5→", "Basket pull ←2",
+  ])
+  expect player.press("d").contains("Stored: you 15,")
+  expect part(player.press("  "), 5, 55, 67) == "15 ♣5"
+}
+
+test "a tip can raise the chance, and the fall spills only what's still in the baskets" {
+  var player = sit_down(7)
+  expect_shown(player.press("{to_right(1)}{to_left(2)}"), [
+    "Ride on   3 in 14",
+    "Tip       store 2 points, then 7 in 14",
+  ])
+  expect_shown(player.press("tr"), [
+    "card 1→",
+    "You fall and spill 3 points!",
+    "Stored: you 2,",
+    "Already stored by tipping: 2 points",
+  ])
+  expect part(player.press("  "), 5, 55, 67) == "2 fell ♣3"
+}
+
+test "there's no tip for an empty basket" {
+  var player = sit_down(7)
+  expect player.press("{to_right(3)}r3{right}").contains("There'd be nothing to tip on the left")
+  player.press(" ")
+  player.expect_no_tip()
+}
+
+test "a tip doesn't throw a rider who leans past 5" {
+  var player = sit_down(7)
+  expect_shown(player.press("{to_right(3)}{to_left(1)}"), ["Lean ←6", "Ride on   11 in 14"])
+  expect_shown(player.press("t"), ["Stored: you 3,", "Lean ←6", "Ride on   5 in 14"])
+}
+
+test "a ride that has ended at a cart can't tip what it spilled or stored" {
+  var player = sit_down(7)
+  (keys, ending) =
+    each(("{to_left(2)}r", "You fall"), ("{to_right(3)}{to_left(2)}d", "You step down"))
+  expect_shown(player.press(keys), ["Tree 2/10", "Left 2●", ending])
+  player.expect_no_tip()
+}
+
+test "a rider may dismount with both baskets empty" {
+  var player = sit_down(7)
+  player.press("{to_left(2)}d   ".repeat(2))
+  expect_shown(player.press(to_left(1).repeat(2)), [
+    "Stored: you 4,",
+    "Ride on   5 in 14",
+    "Tip       store 6 points, then 2 in 14",
+  ])
+  expect_shown(player.press("t"), ["Stored: you 10,", "Ride on   2 in 14", "Carrying: 0 points"])
+  expect player.press("d").contains("Stored: you 10,")
+  expect part(player.press("  "), 7, 55, 67) == "6 ♣2"
 }

@@ -1,7 +1,7 @@
 // How the game's numbers and events are put to the player.
 import ./balance { Chance, Fruit, max_lean }
 import ./game { Game }
-import ./ride { Ride }
+import ./ride { Ride, TipForecast }
 
 // Writes a lean, a pull, a reach or a card.
 pub fn arrow(amount: Int) -> Text {
@@ -28,6 +28,14 @@ expect odds(Chance { falls: 3, out_of: 12 }) == "3 in 12 (25%)"
 expect odds(Chance { falls: 1, out_of: 15 }) == "1 in 15 (≈7%)"
 expect odds(Chance { falls: 1, out_of: 12 }) == "1 in 12 (≈8%)"
 
+pub fn tip_after_pick(forecast: TipForecast) -> Text {
+  "A tip would store {forecast.points} and leave {fraction(forecast.chance)}"
+}
+
+pub fn tip_now(forecast: TipForecast) -> Text {
+  "store {points(forecast.points)}, then {fraction(forecast.chance)}"
+}
+
 pub fn apples(fruit: Fruit) -> Text { "●".repeat(fruit.red) + "★".repeat(fruit.golden) }
 
 // Says what has just happened to the player, or what they have to decide.
@@ -36,6 +44,8 @@ pub fn narrate(ride: Ride) -> Text {
   carried = points(ride.balance.points())
   match ride.stage {
     :picking => "{wobble(ride, card)}. Pick a bough and a basket."
+    :deciding if ride.tip_made_here() is some(tip) =>
+      "You tip the basket and store {points(tip.points)}. You now carry {carried}."
     :deciding if ride.allows(:ride_on) =>
       "Ride on with {carried} at stake, or dismount and keep it?"
     :deciding => "The end of the lane! Step down and store {carried}."
@@ -49,6 +59,8 @@ pub fn narrate_rival(ride: Ride) -> Text {
   carried = points(ride.balance.points())
   match ride.stage {
     :picking => "{wobble(ride, card)}. The rival reaches up."
+    :deciding if ride.tip_made_here() is some(tip) =>
+      "The rival tips a basket, stores {points(tip.points)} and now carries {carried}."
     :deciding => "The rival has {carried} in the baskets."
     :dismounted => "The rival steps down and stores {carried}."
     :fallen => "{wobble(ride, card)}. The rival falls and spills {carried}!"
