@@ -82,7 +82,8 @@ pub fn choose(ride: Ride) -> Move {
 }
 
 fn is_worth_riding_on(ride: Ride) -> Bool {
-  value_of_riding_on(ride.balance, ride.cards, ride.trees_in_sight()) > F64(ride.balance.points())
+  (cards, trees) = (ride.cards, ride.trees_in_sight())
+  value_of_riding_on(ride.balance, cards, trees) > ride.balance.points() * futures(cards, trees)
 }
 
 fn best_pick(ride: Ride) -> Pick {
@@ -95,19 +96,27 @@ fn best_pick(ride: Ride) -> Pick {
     else panic("every tree has a bough")
 }
 
-// The points to expect for a rider who may now dismount or ride on.
-fn value(balance: Balance, cards: [Card], trees: [Tree]) -> F64 {
-  max(F64(balance.points()), value_of_riding_on(balance, cards, trees))
+// The number of ways that these cards could come up at these trees. A value below is the points
+// stored in all of them together. Unlike an average it's never rounded, so a tie is seen as one.
+fn futures(cards: [Card], trees: [Tree]) -> Int {
+  var count = 1
+  for drawn in 0..trees.size { count *= cards.size - drawn }
+  count
 }
 
-fn value_of_riding_on(balance: Balance, cards: [Card], trees: [Tree]) -> F64 {
-  tree = trees.first() else return 0.0
-  var total = 0.0
+// The value for a rider who may now dismount or ride on.
+fn value(balance: Balance, cards: [Card], trees: [Tree]) -> Int {
+  max(balance.points() * futures(cards, trees), value_of_riding_on(balance, cards, trees))
+}
+
+fn value_of_riding_on(balance: Balance, cards: [Card], trees: [Tree]) -> Int {
+  tree = trees.first() else return 0
+  var total = 0
   for at, card in cards {
     if balance.is_toppled_by(card) { continue }
     wobbled = balance.after_wobble(card)
     rest = cards[..at] + cards[at + 1..]
-    var best = 0.0
+    var best = 0
     for bough in tree.boughs {
       for basket in Side.all {
         best = max(best, value(wobbled.after_pick(bough, basket), rest, trees[1..]))
@@ -117,5 +126,5 @@ fn value_of_riding_on(balance: Balance, cards: [Card], trees: [Tree]) -> F64 {
     total += best
   }
 
-  total / F64(cards.size)
+  total
 }
