@@ -135,11 +135,11 @@ fn seed_on(screen: Str) -> u64? {
   (try (try rest).words().first()).to_u64()
 }
 
-test "a quick game in capitals on seed 7 ends 69 to 10" {
+test "a quick game in capitals on seed 7 ends 39 to 10" {
   run_as_written()
   Env.arguments = ["--seed", "7"]
   screen = screen_after(quick_game.upper_ascii())
-  expect screen.contains("The rival wins, 69 to 10") and seed_on(screen) == 7
+  expect screen.contains("The rival wins, 39 to 10") and seed_on(screen) == 7
 }
 
 test "with --seed, every new game has the next seed, and 0 follows the largest" {

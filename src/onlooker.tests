@@ -12,6 +12,10 @@ fn Load.with_pick(self, offer: Offer, side: Int) -> Load {
   load
 }
 
+fn Load.without(self, side: Int) -> Load {
+  if side < 0 { Load { ..self, left: "" } } else { Load { ..self, right: "" } }
+}
+
 fn Load.pull(self) -> Int { @right.char_count() - @left.char_count() }
 
 fn Load.points(self) -> Int {
@@ -22,8 +26,10 @@ fn Load.points(self) -> Int {
 fn Load.is_thrown_by(self, card: Int) -> Bool { (@lean + @pull() + card).abs() > 5 }
 
 pub type Onlooker {
+  lane_number: Int,
   cards: List<Int>,
   load: Load = Load {},
+  pub readonly tipped: Int = 0,
   pub readonly drawn: List<Int> = [],
   pub readonly trees: List<List<Offer>> = [],
   pub readonly has_fallen: Bool = false,
@@ -31,14 +37,47 @@ pub type Onlooker {
 
 // Takes the first screen of a ride, which is the only time that the cards are read from the screen.
 pub fn Onlooker.new(screen: Str) -> Onlooker {
-  onlooker = Onlooker { cards: road_cards(screen).map(((card, _)) => card) }
+  onlooker = Onlooker {
+    lane_number: number_after(screen, "Lane "),
+    cards: road_cards(screen).map(((card, _)) => card),
+  }
+
   expect onlooker.cards.size == 16
   onlooker.check_decision(screen)
   onlooker
 }
 
 pub fn Onlooker.points(self) -> Int {
-  if @has_fallen { 0 } else { @load.points() }
+  @tipped + if @has_fallen { 0 } else { @load.points() }
+}
+
+// Returns -1 for a cart on the left, and 1 for one on the right.
+fn Onlooker.cart_at(self, tree_number: Int) -> Int? {
+  first = if @lane_number % 2 == 1 { -1 } else { 1 }
+  match tree_number {
+    2 | 8 => first
+    5 => -first
+    else => none
+  }
+}
+
+// Returns what a tip here would store and the load that it would leave, if there's one to be made.
+fn Onlooker.tip_of(self, load: Load) -> (Int, Load)? {
+  rest = load.without(try @cart_at(@drawn.size))
+  if rest == load { none } else { (load.points() - rest.points(), rest) }
+}
+
+pub fn Onlooker.may_tip(self) -> Bool { @tip_of(@load) is not none }
+
+// Takes the screens just before a tip and just after it. `store` is the label of the rider's total.
+pub fn Onlooker.see_tip(edit self, before: Str, after: Str, store: Str) {
+  (points, rest) = @tip_of(@load) else panic("there was nothing to tip")
+  @tipped += points
+  @load = rest
+  expect number_after(part(after, 22, 0, 80).replace("stores", "store"), "store ") == points
+  totals = [before, after].map(screen => number_after(screen.replace(",", " "), store))
+  expect totals[1] == totals[0] + points
+  @check_decision(after)
 }
 
 pub fn Onlooker.has_next_card(self) -> Bool { not @has_fallen and @drawn.size < 10 }
@@ -56,6 +95,7 @@ pub fn Onlooker.see_wobble(edit self, screen: Str) {
   @load.lean = lean
   expect screen.contains(" and spill") == @has_fallen
   if @has_fallen {
+    expect number_after(sum.replace("spills", "spill"), "spill ") == @load.points()
     @check_road_cards(screen, @load)
   } else {
     @see_trees(screen)
@@ -71,6 +111,10 @@ fn Onlooker.see_trees(edit self, screen: Str) {
     tree = offers(screen, row, column)
     if index == @trees.size { @trees.push(tree) }
     expect @trees[index] == tree
+    if distance > 0 {
+      cart = @cart_at(index + 1).map(side => "cart on {side_name(side)}") else "no cart"
+      expect part(screen, 12, column, column + 16) == cart
+    }
   }
 }
 
@@ -89,7 +133,17 @@ fn Onlooker.check_picks(self, screen: Str) {
     }
   }
 
-  @check_load(screen, @load_under_cursor(screen))
+  load = @load_under_cursor(screen)
+  forecast = if @tip_of(load) is some((points, rest)) {
+    "A tip would store {points} and leave {@fraction(rest)}"
+  } else if @cart_at(@drawn.size) is some(side) {
+    "There'd be nothing to tip on the {side_name(side)}"
+  } else {
+    ""
+  }
+
+  expect part(screen, 7, 40, 80) == forecast
+  @check_load(screen, load)
 }
 
 fn Onlooker.check_decision(self, screen: Str) {
@@ -106,6 +160,13 @@ fn Onlooker.check_decision(self, screen: Str) {
     expect number_after(screen, "Dismount  store ") == @load.points()
   }
 
+  forecast = if @tip_of(@load) is some((points, rest)) {
+    "Tip       store {points.with_noun("point", "points")}, then {@fraction(rest)}"
+  } else {
+    ""
+  }
+
+  expect part(screen, 6, 40, 80) == forecast
   @check_load(screen, @load)
 }
 
@@ -141,6 +202,10 @@ fn Onlooker.load_under_cursor(self, screen: Str) -> Load {
   }
 
   panic("the table has no cursor")
+}
+
+fn side_name(side: Int) -> Text {
+  if side < 0 { "left" } else { "right" }
 }
 
 fn tally(apples: Str) -> Text {

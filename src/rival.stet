@@ -78,7 +78,13 @@ pub fn choose(ride: Ride) -> Move {
 
   if ride.stage is :picking { return :pick(best_pick(ride)) }
   if not ride.allows(:dismount) { return :ride_on }
+  if ride.allows(:tip) and is_worth_tipping(ride) { return :tip }
   if ride.allows(:ride_on) and is_worth_riding_on(ride) { :ride_on } else { :dismount }
+}
+
+fn is_worth_tipping(ride: Ride) -> Bool {
+  (cards, trees) = (ride.cards, ride.trees_in_sight())
+  value_after_pick(ride.balance, ride.cart(), cards, trees) > value(ride.balance, cards, trees)
 }
 
 fn is_worth_riding_on(ride: Ride) -> Bool {
@@ -92,7 +98,8 @@ fn best_pick(ride: Ride) -> Pick {
     for basket in Side.all { picks.push(Pick { bough: BoughIndex(bough), basket }) }
   }
 
-  picks.max_by(pick => value(ride.balance_after(pick), ride.cards, ride.trees_in_sight()))
+  (cart, trees) = (ride.cart(), ride.trees_in_sight())
+  picks.max_by(pick => value_after_pick(ride.balance_after(pick), cart, ride.cards, trees))
     else panic("every tree has a bough")
 }
 
@@ -102,6 +109,14 @@ fn futures(cards: [Card], trees: [Tree]) -> Int {
   var count = 1
   for drawn in 0..trees.size { count *= cards.size - drawn }
   count
+}
+
+// The value for a rider who has just picked, and may tip first if there's a cart.
+fn value_after_pick(balance: Balance, cart: Side?, cards: [Card], trees: [Tree]) -> Int {
+  without_tip = value(balance, cards, trees)
+  side = balance.basket_to_tip(cart) else return without_tip
+  tipped = balance.basket(side).points() * futures(cards, trees)
+  max(without_tip, tipped + value(balance.after_tip(side), cards, trees))
 }
 
 // The value for a rider who may now dismount or ride on.
@@ -119,7 +134,8 @@ fn value_of_riding_on(balance: Balance, cards: [Card], trees: [Tree]) -> Int {
     var best = 0
     for bough in tree.boughs {
       for basket in Side.all {
-        best = max(best, value(wobbled.after_pick(bough, basket), rest, trees[1..]))
+        picked = wobbled.after_pick(bough, basket)
+        best = max(best, value_after_pick(picked, tree.cart, rest, trees[1..]))
       }
     }
 

@@ -61,3 +61,78 @@ test "it's a fair opponent, which usually stores a good load and sometimes falls
 
   expect points >= 1200 and 15 <= falls <= 50
 }
+
+fn with_cart(tree: Tree, side: Side) -> Tree { Tree { ..tree, cart: side } }
+
+test "it tips to ride on safely, but not when it's safe anyway, or just before dismounting" {
+  cart_tree = with_cart(tree_of(0, 2), :right)
+  expect move_after_picking([cart_tree, tree_of(0, 1)], [0, 4, 5]) is :tip
+  expect move_after_picking([cart_tree, tree_of(0, 1)], [0, 3, -5]) is :ride_on
+  expect move_after_picking([cart_tree, tree_of(0, 1)], [5, 4, 5]) is :dismount
+}
+
+test "it picks into the basket that it can tip, here or at the next tree" {
+  (side, tree) = (each(Side.all), tree_of(0, 3))
+  here = under_first_tree([with_cart(tree, side), tree], [0, -5, 5])
+  next = under_first_tree([tree, with_cart(tree_of(0, 0), side), tree], [0, -2, -1, 1, 2])
+  for attempt in [here, next] {
+    expect choose(attempt.ride) is :pick(pick) and pick.basket == side
+  }
+}
+
+// A slow model of the rival, which tries every move on a copy of the ride. It counts in parts of a
+// point so small that an average over up to 16 cards, and another over those, leave no remainder.
+const parts_per_point = 720_720 * 720_720
+
+fn allowed_moves(ride: Ride) -> List<Move> {
+  var moves: List<Move> = [:ride_on, :tip, :dismount]
+  for bough in 0..3 {
+    for basket in Side.all { moves.push(:pick(Pick { bough, basket })) }
+  }
+
+  moves.filter(move => ride.allows(move))
+}
+
+// What the ride would store on average, with this move and then the best ones.
+fn average_after(take ride: Ride, move: Move, draws_left: Int) -> Int {
+  match move {
+    :pick(pick) => ride.pick(pick)
+    :tip => ride.tip()
+    :dismount => ride.dismount()
+    :ride_on => return average_over_cards(ride, draws_left)
+  }
+
+  best_average(ride, draws_left)
+}
+
+fn average_over_cards(ride: Ride, draws_left: Int) -> Int {
+  var total = 0
+  for card in ride.cards {
+    var next = copy ride
+    next.wobble(card)
+    total += best_average(next, draws_left - 1)
+  }
+
+  total / ride.cards.size
+}
+
+fn best_average(ride: Ride, draws_left: Int) -> Int {
+  moves = allowed_moves(ride).filter(move => draws_left > 0 or move is not :ride_on)
+  moves.map(move => average_after(ride, move, draws_left)).max()
+    else (ride.stored() * parts_per_point)
+}
+
+test "no move beats its own over the next two trees, and a tip of its beats all others" {
+  set_time_limit(120s)
+  var attempt = Attempt.new(orchard.plant(u64(each(0..6)))[each(0..5)])
+  while not attempt.ride.is_over() {
+    (ride, move) = (attempt.ride, choose(attempt.ride))
+    chosen = average_after(ride, move, 2)
+    for other in allowed_moves(ride).filter(allowed => allowed != move) {
+      gain = chosen - average_after(ride, other, 2)
+      expect if move is :tip { gain > 0 } else { gain >= 0 }
+    }
+
+    attempt.play(move)
+  }
+}

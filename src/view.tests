@@ -114,6 +114,7 @@ fn Player.ride_lane(edit self, edit rng: Rng) -> Onlooker {
     if onlooker.has_fallen { return onlooker }
     before = @browse(edit rng)
     onlooker.see_pick(before, @press(" "))
+    if onlooker.may_tip() and rng.chance(0.6) { onlooker.see_tip(@press(""), @press("t"), "you ") }
     if not onlooker.has_next_card() or rng.chance(0.1) { break }
   }
 
@@ -129,8 +130,13 @@ fn Player.next_beat(edit self) -> Text {
 fn Player.watch_rival(edit self) -> Onlooker {
   var onlooker = Onlooker.new(@press(" "))
   loop {
-    screen = @next_beat()
+    (before, screen) = (@press(""), @next_beat())
     if screen.contains("The rival steps down") { return onlooker }
+    if screen.contains("The rival tips") {
+      onlooker.see_tip(before, screen, "rival ")
+      continue
+    }
+
     onlooker.see_wobble(screen)
     if onlooker.has_fallen { return onlooker }
     onlooker.see_pick(screen, @next_beat())
@@ -442,4 +448,25 @@ test "a rider may dismount with both baskets empty" {
   expect_shown(player.press("t"), ["Stored: you 10,", "Ride on   2 in 14", "Carrying: 0 points"])
   expect player.press("d").contains("Stored: you 10,")
   expect part(player.press("  "), 7, 55, 67) == "6 ♣2"
+}
+
+test "on seed 7 the rival is seen to tip in three lanes, and wins 39 to 10" {
+  var player = sit_down(7), tips = List<Text>(), endings = List<Text>()
+  for lane in 1..=5 {
+    player.press("{to_left(2)}d ")
+    while player.state.is_rival_riding() {
+      screen = player.next_beat()
+      if screen.contains("The rival tips") {
+        tips.push("Lane {lane}, {part(screen, 0, 41, 51)}: {number_after(screen, "stores ")}")
+      }
+    }
+
+    endings.push(player.press(""))
+    player.press(" ")
+  }
+
+  expect tips == ["Lane 3, Tree 2/10: 6", "Lane 4, Tree 2/10: 4", "Lane 5, Tree 2/10: 3"]
+  expect endings[3].contains("falls and spills 6 points") and endings[4].contains("wins, 39 to 10")
+  expect List.filled_by(5, lane => part(endings[4], 5 + lane, 67, 80))
+    == ["0 fell ♣2", "0 fell ♣2", "20 ♣5", "4 fell ♣4", "15 ♣5"]
 }
