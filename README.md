@@ -17,15 +17,22 @@ A lane has ten trees and a deck of sixteen road cards. At each tree:
 1. **Wobble.** You draw a card, and `lean + basket pull + card` is your new lean. Past 5 either way,
    you fall and spill your baskets. Used cards stay out until the lane ends.
 2. **Pick** one of three boughs, and a basket for its fruit. The reach adds to your lean, and every
-   apple pulls 1 toward its basket in every later wobble. A red apple is worth 1 point and a golden
-   one 5. Before you choose, the screen marks the cards that would throw you.
-3. **Ride on, or dismount** to store what you carry and end your lane.
+   apple pulls 1 toward its basket in every wobble until it's tipped. A red apple is worth 1 point
+   and a golden one 5. Before you choose, the screen marks the cards that would throw you.
+3. **Tip,** if there's a cart and you want to. All the fruit in the basket on the cart's side goes
+   into your store, where no fall can spill it. Your lean stays as it is, but the basket pull
+   changes, for better or worse. The screen says beforehand what a tip would store, and the chance
+   of falling that it would leave.
+4. **Ride on, or dismount** to store what you carry and end your lane.
+
+Carts stand at trees 2, 5 and 8: on the left, right and left in lanes 1, 3 and 5, and the other way
+round in lanes 2 and 4. The rival has the same ones.
 
 Once the hard cards on one side have gone, it pays to lean that way.
 
 | Key | What it does |
 |-|-|
-| `r`, `d` | Ride on, dismount |
+| `r`, `t`, `d` | Ride on, tip, dismount |
 | `↑` `↓` or `1` `2` `3` | Choose a bough |
 | `←` `→` | Choose a basket |
 | Space or Enter | Pick. After your ride: watch the rival, skip its ride, go to the next lane |

@@ -17,7 +17,7 @@ pub fn draw(edit frame: Frame) {
   draw_part(edit frame, 7, "Pick", [
     "Reaching for a bough adds to your lean.",
     "Every apple pulls 1 toward its basket,",
-    "in every wobble from then on.",
+    "in every wobble until it's tipped.",
   ])
   draw_part(edit frame, 12, "Ride on or dismount", [
     "Dismounting stores your fruit, and ends",
@@ -25,19 +25,31 @@ pub fn draw(edit frame: Frame) {
     "spills the baskets but not your store.",
   ])
 
-  frame.put(1, 18, "●", ink.red_apple)
+  frame.put(1, 17, "Carts", ink.gold)
+  frame.append(
+    " stand at trees 2, 5 and 8. After picking at one, you may press t to tip",
+    ink.plain,
+  )
+  frame.put(
+    1,
+    18,
+    "the basket on its side into your store. That changes your pull, not your lean.",
+    ink.plain,
+  )
+
+  frame.put(1, 20, "●", ink.red_apple)
   frame.append(" A red apple is worth 1 point, and ", ink.plain)
   frame.append("★", ink.gold)
   frame.append(" a golden one {golden_points}. They weigh the same.", ink.plain)
   frame.put(
     1,
-    20,
+    21,
     "A rival rides each lane after you, with the same trees and the same shuffle,",
     ink.plain,
   )
   frame.put(
     1,
-    21,
+    22,
     "and sees no more than you do. The larger store after five lanes wins.",
     ink.plain,
   )

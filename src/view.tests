@@ -470,3 +470,13 @@ test "on seed 7 the rival is seen to tip in three lanes, and wins 39 to 10" {
   expect List.filled_by(5, lane => part(endings[4], 5 + lane, 67, 80))
     == ["0 fell ♣2", "0 fell ♣2", "20 ♣5", "4 fell ♣4", "15 ♣5"]
 }
+
+test "the rules explain carts, and their longest lines fit" {
+  var player = sit_down(7)
+  expect_shown(player.press("?"), [
+    "Carts stand at trees 2, 5 and 8.",
+    "press t to tip",
+    "not your lean.",
+    "until it's tipped.",
+  ])
+}
