@@ -9,7 +9,10 @@ import ./view
 
 fn screen_after(keys: Str, deck: [Card]) -> Text {
   tree = Tree { boughs: [Bough { reach: 0, fruit: Fruit { red: 5 } }; 3] }
-  rigged = Lane.new("Test Lane", List.filled(10, tree), deck)
+  screen_on(Lane.new("Test Lane", List.filled(10, tree), deck), keys)
+}
+
+fn screen_on(rigged: Lane, keys: Str) -> Text {
   var app = App { seed: 0, game: Game.new([rigged]) }, session = ui.Session.new((80, 24))
   session.send_keys(keys)
   session.render((edit provider) => with ui.View = edit provider { view.show(edit app) }).text()
@@ -83,6 +86,21 @@ test "the heaviest load can be carried to the last tree, where no chance is show
 
 test "the longest warning fits on the screen" {
   expect screen_after("r ", [-1; 16]).contains("Ride on   15 in 15 to spill the baskets")
+}
+
+test "the longest lines about a tip fit on the screen" {
+  tree = Tree { boughs: [Bough { reach: 0, fruit: Fruit { golden: 5 } }; 3], cart: :left }
+  rigged = Lane.new("Test Lane", [tree, tree], [-5; 16])
+  expect screen_on(rigged, "r").contains("A tip would store 25 and leave 15 in 15")
+  expect screen_on(rigged, "r ").contains("Tip       store 25 points, then 15 in 15")
+  expect screen_on(rigged, "r tr").contains("Already stored by tipping: 25 points")
+}
+
+test "a fall at the last tree fits on the scoreboard, with all that was tipped before it" {
+  tree = Tree { boughs: [Bough { reach: 0, fruit: Fruit { golden: 1 } }; 3], cart: :left }
+  rigged = Lane.new("Cider Cobbles", List.filled(10, tree), [0, 0, 0, 0, 0, 0, 0, 0, 5, 5, -5, -5])
+  expect screen_on(rigged, "r t".repeat(9) + "r  ")
+    .contains("Cider Cobbles  45 fell ♣10  45 fell ♣10")
 }
 
 const all_picks: List<Pick> = [
