@@ -63,6 +63,10 @@ pub fn Balance.after_pick(self, bough: Bough, basket: Side) -> Balance {
 }
 
 pub fn Balance.after_tip(self, basket: Side) -> Balance {
+  claim result.lean == @lean
+  claim result.left == if basket is :left { Fruit {} } else { @left }
+  claim result.right == if basket is :right { Fruit {} } else { @right }
+
   match basket {
     :left => Balance { ..self, left: Fruit {} }
     :right => Balance { ..self, right: Fruit {} }
@@ -104,3 +108,5 @@ pub spec fn wobbled_lean(balance: Balance, card: Int) -> Int {
 pub spec fn topples(balance: Balance, card: Int) -> Bool {
   not (-5 <= wobbled_lean(balance, card) <= 5)
 }
+
+pub spec fn worth(fruit: Fruit) -> Int { fruit.red + 5 * fruit.golden }

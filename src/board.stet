@@ -10,7 +10,10 @@ const left_edge = 40
 pub fn draw(edit frame: Frame, ride: Ride, cursor: Pick, balance: Balance) {
   match ride.stage {
     :picking => draw_picks(edit frame, ride, cursor)
-    :deciding => draw_decision(edit frame, ride)
+    :deciding => {
+      draw_decision(edit frame, ride)
+      draw_tip_now(edit frame, ride)
+    }
     :dismounted => frame.put(left_edge + 2, 4, "Safely down.", ink.safe)
     :fallen => frame.put(left_edge + 2, 4, "Over you go! Your store is safe.", ink.danger)
   }
@@ -57,6 +60,8 @@ fn draw_picks(edit frame: Frame, ride: Ride, cursor: Pick) {
 // At a cart, draws what a tip would store and the chance that it would leave, if this pick is made.
 fn draw_tip_after_pick(edit frame: Frame, ride: Ride, pick: Pick) {
   require ride.stage is :picking
+  claim before words.tip_after_pick(shown) { ride.forecast_tip(ride.balance_after(pick)) == shown }
+  claim if ride.forecast_tip(ride.balance_after(pick)) is not none { words.tip_after_pick called }
 
   side = ride.cart() else return
   if ride.forecast_tip(ride.balance_after(pick)) is some(forecast) {
@@ -106,6 +111,11 @@ fn draw_decision(edit frame: Frame, ride: Ride) {
     frame.put(left_edge, 5, "Dismount  ", ink.strong)
     frame.append("store {words.points(ride.balance.points())}", ink.plain)
   }
+}
+
+fn draw_tip_now(edit frame: Frame, ride: Ride) {
+  claim before words.tip_now(shown) { ride.forecast_tip(ride.balance) == shown }
+  claim if ride.allows(:tip) { words.tip_now called }
 
   if ride.forecast_tip(ride.balance) is some(forecast) {
     frame.put(left_edge, 6, "Tip       ", ink.strong)

@@ -67,6 +67,12 @@ pub fn Game.rivals_store(self) -> Int {
 
 // Returns the results of the lanes that both riders have finished.
 pub fn Game.results(self) -> List<LaneResult> {
+  // Whenever the scoreboard is up, its rows add up to the totals.
+  claim if @turn() is :lane_over | :game_over {
+    result.sum(each => each.you.stored) == @your_store()
+      and result.sum(each => each.rival.stored) == @rivals_store()
+  }
+
   if @turn() is :lane_over | :game_over { @past + [@current_result()] } else { @past }
 }
 

@@ -1,6 +1,6 @@
 // A lane with its shuffled deck, and a rider's attempt at it. The deck is private to this module,
 // and the only way to learn of its order is to ride on.
-import ./balance { Card, topples, wobbled_lean }
+import ./balance { Card, Fruit, topples, wobbled_lean }
 import ./ride { Move, Pick, Ride, Tree }
 
 pub type Lane { pub readonly name: Text, trees: List<Tree>, deck: List<Card> }
@@ -26,6 +26,7 @@ pub type Attempt { pub readonly lane: Lane, pub readonly ride: Ride, face_down: 
 
 pub fn Attempt.new(lane: Lane) -> Attempt {
   claim result.lane == lane and result.ride == Ride.new(lane.trees, lane.deck)
+  claim result.ride.carried() == 0 and result.ride.stored() == 0 and result.ride.spilled() == 0
 
   Attempt { lane, ride: Ride.new(lane.trees, lane.deck), face_down: lane.deck }
 }
@@ -51,6 +52,11 @@ pub fn Attempt.play(edit self, move: Move) {
 
   claim @ride.stored() == (old @ride).stored() + (old @ride).stored_by(move)
 
+  // Every point that's picked is in just one place, and none ever leaves the store.
+  claim @ride.carried() + @ride.stored() + @ride.spilled()
+    == (old @ride).carried() + (old @ride).stored() + (old @ride).picked_by(move)
+  claim @ride.stored() >= (old @ride).stored()
+
   // Only a fall or a dismount ends a ride.
   claim @ride.is_over() == (@ride.stage is :fallen or move is :dismount)
 
@@ -59,12 +65,21 @@ pub fn Attempt.play(edit self, move: Move) {
     every next: Move { @ride.allows(next) == (next is :pick(_)) }
   }
 
-  // However a pick leaves them leaning, they may then dismount, or ride on if there's another tree.
-  claim if move is :pick(_) {
+  // However a pick or a tip leaves them leaning, they may then dismount, or ride on if there's
+  // another tree.
+  claim if move is :pick(_) | :tip {
     @ride.allows(:dismount)
       and @ride.allows(:ride_on) == (@ride.drawn.size < @lane.trees.size)
       and every again: Pick { not @ride.allows(:pick(again)) }
   }
+
+  // A tip may follow a pick and nothing else, if this tree has a cart beside a basket with fruit.
+  claim @ride.allows(:tip)
+    == (move is :pick(_) and match @lane.trees[@ride.drawn.size - 1].cart {
+      none => false
+      some(:left) => @ride.balance.left != Fruit {}
+      some(:right) => @ride.balance.right != Fruit {}
+    })
 
   match move {
     :ride_on => @ride.wobble(@face_down.remove(0))
@@ -88,6 +103,28 @@ pub proof fn chance_is_exact(attempt: Attempt) {
   claim attempt.ride.chance_of_falling().out_of == attempt.face_down.size
   claim attempt.ride.chance_of_falling().falls
     == attempt.face_down.count(card => topples(attempt.ride.balance, card))
+}
+
+// A tip is forecast just when it can be made, and the forecast is exactly what comes of it.
+pub proof fn tip_is_as_forecast(attempt: Attempt) {
+  require attempt.ride.stage is :deciding
+  claim attempt.ride.allows(:tip) == (attempt.ride.forecast_tip(attempt.ride.balance) is not none)
+  claim if attempt.ride.forecast_tip(attempt.ride.balance) returns offer
+      and offer is some(forecast)
+      and attempt.ride.allows(:tip)
+      and attempt.after(:tip) returns tipped {
+    attempt.ride.stored_by(:tip) == forecast.points
+      and tipped.ride.is_exact(forecast.chance, tipped.ride.balance)
+  }
+}
+
+// The forecast for a pick that's being considered still stands once that pick is made.
+pub proof fn forecast_survives_the_pick(attempt: Attempt, pick: Pick) {
+  require attempt.ride.stage is :picking
+  claim if attempt.after(:pick(pick)) returns picked {
+    picked.ride.forecast_tip(picked.ride.balance)
+      == attempt.ride.forecast_tip(attempt.ride.balance_after(pick))
+  }
 }
 
 // However a deck is shuffled, a rider starts out knowing the same things.

@@ -1,6 +1,6 @@
 // One rider's way down one lane, as anyone at the roadside could see it. A Ride knows which cards
 // remain and never their order, so it's safe to hand to the rival and to the screen.
-import ./balance { Balance, Bough, Card, Chance, Side, topples, wobbled_lean }
+import ./balance { Balance, Bough, Card, Chance, Side, topples, wobbled_lean, worth }
 
 pub const boughs_per_tree = 3
 
@@ -91,10 +91,26 @@ pub fn Ride.stored(self) -> Int {
   }
 }
 
+// A ride that's over keeps its last balance, to show what was stored or spilled.
+pub spec fn Ride.carried(self) -> Int {
+  if @stage is :deciding | :picking { worth(@balance.left) + worth(@balance.right) } else { 0 }
+}
+
+pub spec fn Ride.spilled(self) -> Int {
+  if @stage is :fallen { worth(@balance.left) + worth(@balance.right) } else { 0 }
+}
+
+pub spec fn Ride.picked_by(self, move: Move) -> Int {
+  if move is :pick(pick) and @tree() is some(tree) {
+    worth(tree.boughs[pick.bough].fruit)
+  } else {
+    0
+  }
+}
+
 // What a move has to add to the store, as the player is told it.
 pub spec fn Ride.stored_by(self, move: Move) -> Int {
-  left = @balance.left.red + 5 * @balance.left.golden
-  right = @balance.right.red + 5 * @balance.right.golden
+  (left, right) = (worth(@balance.left), worth(@balance.right))
   match move {
     :ride_on | :pick(_) => 0
     :tip => if @cart() == :left { left } else { right }

@@ -82,6 +82,16 @@ pub fn choose(ride: Ride) -> Move {
   if ride.allows(:ride_on) and is_worth_riding_on(ride) { :ride_on } else { :dismount }
 }
 
+// Dismounting would store that fruit anyway, so such a tip would gain nothing.
+pub fn never_tips_just_before_dismounting(take ride: Ride) -> Bool {
+  require not ride.is_over()
+  claim result
+
+  if choose(ride) is not :tip { return true }
+  ride.tip()
+  choose(ride) is :ride_on
+}
+
 fn is_worth_tipping(ride: Ride) -> Bool {
   (cards, trees) = (ride.cards, ride.trees_in_sight())
   value_after_pick(ride.balance, ride.cart(), cards, trees) > value(ride.balance, cards, trees)
