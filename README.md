@@ -48,19 +48,27 @@ Capital letters do the same as small ones. The mouse is left to the terminal.
   ride, the chance is your own, and it's given whenever another card can come. The proof stops at the
   numbers and the marks. Their wording, the percentage and their look on the screen are only tested.
 - **Your moves.** After a card that you survive, you have to pick, from any bough into either basket.
-  You may then dismount however far you lean, or ride on if there's another tree. Only a fall or a
-  dismount ends a ride, and no move follows either.
+  You may then tip, once, just if that tree has a cart and the basket on its side has fruit. Tip or
+  no tip, you may dismount however far you lean, or ride on if there's another tree. Only a fall or
+  a dismount ends a ride, and no move follows either.
+- **A tip** empties the basket on the cart's side, leaves your lean, the other basket and the cards
+  alone, and never throws you. The points and the chance that are given for it, before the pick or
+  after, are exactly what it stores and what you then face. The proof stops at the numbers for a
+  given pick. Their wording, and that they're on the screen for the cursor's pick, are only tested.
 - **Lean.** A wobble adds the card and the baskets' pull to the lean that you had, and is a fall just
   when that's past 5. A pick adds its bough's reach, and every picked apple moves later wobbles one
-  step toward its basket. Until the lane ends, only your own moves change your lean or your baskets.
+  step toward its basket, until it's tipped. Until the lane ends, only your own moves change your
+  lean or your baskets.
 - **The cards.** Each of a lane's cards is either drawn or face down, and riding on moves just the
   top one across. A card that you've drawn stays out until both riders have finished the lane.
-- **The store.** Dismounting adds all that you carry to your store. No other move changes it, not
-  even a fall, and nor does the rival's ride or a new lane.
-- **The rival** has the same trees and the same shuffle as you, and draws nothing until your ride is
+- **The store.** Dismounting adds all that you carry to your store, and a tip adds its basket. No
+  other move changes it, not even a fall, and nor does the rival's ride or a new lane. For either
+  rider, what's carried, stored and spilled always adds up to what was picked, and the lanes' results
+  add up to the total.
+- **The rival** has the same trees, carts and shuffle as you, and draws nothing until your ride is
   over. At every point, its ride is the one that it would have had alone, so how you rode makes no
   difference to it. Nor does it know the order of the deck: given two shuffles of a lane, it rides
-  both the same way until a different card is drawn.
+  both the same way until a different card is drawn. After a tip, it always rides on.
 - **The picture** doesn't depend on the order of the face-down cards, on later lanes' decks, or on
   the seed until the game is over. That's for one picture, with the cursor and the bicycle's sway in
   a given place. That keys and timers don't move those by the order is only tested.
@@ -77,14 +85,15 @@ of the last.
 ## What's only tested
 
 - **The screen and the keys.** An onlooker follows both riders through whole games, from nothing but
-  the text on the screen, and checks each chance, marked card, lean, tree and store against a tally
-  of its own. Two shuffles are also played side by side, and have to look alike in color and motion.
-  `r`, `d`, `n`, space and Enter act just when the bottom line offers them. Whole games are played
-  side by side with Caps Lock on and off, and have to match after every key.
+  the text on the screen, and checks each chance, marked card, lean, tree, cart, tip and store
+  against a tally of its own. Two shuffles are also played side by side, and have to look alike in
+  color and motion. `r`, `t`, `d`, `n`, space and Enter act just when the bottom line offers them.
+  Whole games are played side by side with Caps Lock on and off, and have to match after every key.
+- **The rival's judgment,** on 30 lanes, against a slow model that tries every move over the next
+  two trees. No move may beat the rival's on average, and its tips have to beat every other move.
 - **The shuffle,** by statistics on 4,000 games. Every card is as likely at every place of every
   lane. No one card says anything of another, beyond being gone, whether that's in its own lane,
   another lane or the next seed's game, and nor does a bough of its lane. These look at two things
   at a time, and would miss a slight bias. The seed itself decides every deck.
 - **The mouse.** Nothing that the program writes from start to quit asks for its reports.
-- How the trees are grown, how well the rival plays and how far ahead it looks, the sum of its
-  store, and the scoreboard and verdict.
+- How the trees are grown, where the carts stand, and how the scoreboard and verdict are put.
