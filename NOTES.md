@@ -1,11 +1,15 @@
 # Notes
 
 ## Open questions about the spec
-None.
+**Should `u` work even once the screen has given away your next card?** You asked for it all through the rival's ride and on the scoreboard. In two cases that would put you back in the saddle knowing what comes next, against rules 1 and 3. So there the rules win, and `u` isn't offered and does nothing:
+- The rival has drawn a card that you haven't, whether you watched or skipped. It has your shuffle, so that's your next card.
+- The last screen shows a seed that you didn't choose, and the seed gives every deck. `u` still works there under `--seed`, or if you dismounted at the last tree and have no card to come.
+
+To have `u` there too, rules 1 and 3 would need an exception. For the second case, the seed could instead wait for a key of its own.
 
 ## Rules that must always hold
 1. The chance of falling that I'm shown is exact for the cards remaining, my lean and my baskets. So each remaining card is as likely as any other to come next, whatever I've seen in this lane or an earlier one.
-2. A fall loses only the fruit that's still in my baskets. What I've stored is mine, and dismounting stores all that I carry.
+2. A fall loses only the fruit that's still in my baskets. Dismounting stores all that I carry, and points leave my store only when I take back the tip or dismount that stored them.
 3. The rival decides without knowing the order of the deck, and the screen doesn't give that order away to me either. How I rode makes no difference to the rival's ride.
 4. A road card that I've drawn stays out until the lane ends.
 5. My lean carries over into the next wobble, and every apple that I pick weighs on the side where I put it, until it's tipped.
@@ -15,12 +19,14 @@ None.
 9. Caps Lock makes no difference to any game.
 10. Every point that a rider has picked is in exactly one place: their baskets, their store, or spilled by their fall. What's been tipped is never spilled, and never stored twice.
 11. The points and the chance that I'm shown for a tip are exactly what I store and what I face once I've tipped.
+12. A move that's taken back counts as never made, in these rules too. The game ends just as it would have, had I made only the moves that I kept.
 
 ## Other rules that a player would notice
 - A lane starts upright with empty baskets, so its first card is always safe. You can't dismount before it.
 - You have to pick at every tree, and all of a bough's fruit goes into one basket.
 - Only a road card can throw you, and never a reach, so the displayed chance is all the risk there is.
 - Dismounting ends your lane. It's always safe, however far you lean. At the last tree it's the only move, and no chance is shown.
+- After any `u`, the cursor is on the pick that you made at this tree, wherever the rival had moved it. So it starts from there at the next tree too.
 - The five lanes always have the same names, cards and carts, and two of them slope to one side. The seed decides the trees and the shuffles.
 - Trees bear more further down a lane, and the first three have no golden apples.
 - Both riders see two trees ahead. The rival plays for the most points on average over those, and ignores the score. It counts on the carts at those and at its own tree, also when it picks.
@@ -29,9 +35,9 @@ None.
 - At a cart, the screen gives what a tip would store and the chance that it would leave: for the pick under the cursor, and then for as long as you may tip. No other chance or marked card counts on a tip until it's made.
 - The line that tells of a tip, a dismount or a fall gives just what that move stored or spilled. The scoreboard gives all that a ride stored, whether it fell, and at which tree. The ride that stored more is in gold, even if it fell.
 - The chance is shown as a fraction of the remaining cards, and its percentage has ≈ if it was rounded.
-- Equal stores are a dead heat. The last screen shows the seed of the game that was just played, and no earlier screen does.
+- Equal stores are a dead heat. The last screen shows the seed of the game that was just played, and no other screen does.
 - Without `--seed`, each `n` draws a fresh random seed, as the first game does. With `--seed`, every `n` plays the next seed, and 0 follows the largest.
-- `R`, `D`, `T`, `N` and `Q` do just what `r`, `d`, `t`, `n` and `q` do, on every screen, even where that's nothing. The bottom line shows small letters.
+- `R`, `D`, `T`, `U`, `N` and `Q` do just what `r`, `d`, `t`, `u`, `n` and `q` do, on every screen, even where that's nothing. The bottom line shows small letters.
 - `←`, F2 and F3 reach the game as Esc sequences that end in `D`, `Q` and `R`, and don't count as those letters. But if a slow link holds up the rest of one for over 50 ms after its first or second byte, it reads as typing, and its letter counts.
 - The mouse is the terminal's: the game never asks for its reports, so you can select the seed in the ordinary way. Some terminals then turn the wheel into `↑` and `↓`.
 - On a terminal under 80 by 24, and while the rules are open, the game waits.
