@@ -21,7 +21,8 @@ pub type App {
   pub sway: Sway = Sway {},
 }
   claim if @is_rival_shown { @game.you.ride.is_over() }
-  claim every method except [start_another_game] { @game.takes_nothing_back(old @game) }
+  claim every method except [start_another_game] { @game.keeps_cards_out(old @game) }
+  claim every method except [start_another_game] { @game.your_store() >= (old @game).your_store() }
   // A game keeps its seed as it does its lanes, so the seed that's shown brings them back.
   claim every method except [start_another_game] { @seed == old @seed }
   claim every method { @is_seed_given == old @is_seed_given }

@@ -1,6 +1,6 @@
 // A match over several lanes. In each, the player rides first and the rival follows.
 import ./lane { Attempt, Lane }
-import ./ride { Move, Ride }
+import ./ride { Move, Pick, Ride }
 import ./rival
 
 pub type Turn = yours | rivals | lane_over | game_over
@@ -8,6 +8,9 @@ pub type Turn = yours | rivals | lane_over | game_over
 // How one rider's lane ended.
 pub data Outcome { stored: Int, has_fallen: Bool, trees: Size }
 pub data LaneResult { you: Outcome, rival: Outcome }
+
+// One of the player's moves, with their attempt as it was just before it.
+data Step { before: Attempt, move: Move }
 
 pub type Game {
   lanes: List<Lane>,
@@ -17,6 +20,8 @@ pub type Game {
   pub readonly past: List<LaneResult> = [],
   pub readonly you: Attempt,
   pub readonly rival: Attempt,
+  // What the player has done at their tree, from the pick on.
+  steps_here: List<Step> = [],
 }
   claim @lane_names == @lanes.map(each => each.name)
   // Both riders take the same lane.
@@ -26,12 +31,12 @@ pub type Game {
   claim @you.ride.is_over() or @rival.ride.drawn.is_empty()
   // The player's ride shows the deck's order, so the rival rides as if it had never taken place.
   claim @rival == rival.alone_on(@rival.lane, @rival.ride.moves_made())
-  claim every method { @takes_nothing_back(old self) }
+  claim every method { @keeps_cards_out(old self) }
+  claim every method except [take_back] { @your_store() >= (old self).your_store() }
 
-// Stored fruit stays stored, and drawn cards stay out until both riders have finished the lane.
-pub spec fn Game.takes_nothing_back(self, earlier: Game) -> Bool {
+// The lanes stay the same, and drawn cards stay out until both riders have finished the lane.
+pub spec fn Game.keeps_cards_out(self, earlier: Game) -> Bool {
   @lanes == earlier.lanes
-    and @your_store() >= earlier.your_store()
     and if @past == earlier.past {
       earlier.you.ride.drawn.is_prefix_of(@you.ride.drawn)
     } else {
@@ -93,7 +98,27 @@ pub fn Game.play(edit self, move: Move) {
   claim @rivals_store() == (old self).rivals_store()
   claim @you == (old @you).after(move) and @past == old @past
 
+  if move is :ride_on { @steps_here.clear() } else { @steps_here.push(Step { before: @you, move }) }
   @you.play(move)
+}
+
+// Returns the pick that the player has made at their tree, if they have.
+pub fn Game.pick_made_here(self) -> Pick? {
+  if @steps_here.first()?.move is some(:pick(pick)) { pick } else { none }
+}
+
+// The riders share a shuffle, so a rival who has gone further has shown the player's next card.
+pub fn Game.can_take_back(self) -> Bool {
+  not @steps_here.is_empty() and @rival.ride.drawn.size <= @you.ride.drawn.size
+}
+
+// Takes back the player's last move, and wipes the rival's ride in this lane.
+pub fn Game.take_back(edit self) {
+  require @can_take_back()
+
+  step = @steps_here.pop() else panic("there was required to be a move to take back")
+  @you = step.before
+  @rival = Attempt.new(@you.lane)
 }
 
 pub fn Game.move_rival(edit self) {
@@ -115,6 +140,7 @@ pub fn Game.next_lane(edit self) {
   @past.push(@current_result())
   @you = Attempt.new(@lanes[@past.size])
   @rival = @you
+  @steps_here.clear()
 }
 
 // However the player rode a lane, the rival's ride down it ends the same way.

@@ -49,3 +49,46 @@ test "a player who makes the rival's moves ties with it in every lane" (seed: u6
 
   expect game.results().size == 5 and game.results().all(each => each.you == each.rival)
 }
+
+const pick_left: Move = :pick(Pick { bough: 1, basket: :left })
+
+test "a dismount, a tip and a pick are taken back in turn, and the card before them isn't" {
+  var game = Game.new(orchard.plant(7)), earlier = List<Game>()
+  game.play_all([:ride_on, pick_right, :ride_on])
+  for move in [pick_left, :tip, :dismount] {
+    earlier.push(game)
+    game.play_all([move])
+  }
+
+  expect game.turn() is :lane_over and game.your_store() == 5
+  for before in reverse earlier {
+    expect game.pick_made_here() == Pick { bough: 1, basket: :left }
+    game.take_back()
+    expect game == before
+  }
+
+  expect not game.can_take_back()
+}
+
+test "nothing can be taken back after a fall, or from the lane before" {
+  var game = Game.new([lane_of([5, 5]), lane_of([0, 5])])
+  game.play_all([:ride_on, pick_right, :ride_on])
+  expect game.you.ride.stage is :fallen and not game.can_take_back()
+
+  game = Game.new([lane_of([0, 0]), lane_of([0, 0])])
+  game.play_all([:ride_on, pick_right, :ride_on, pick_right, :dismount])
+  expect game.can_take_back()
+  game.next_lane()
+  expect not game.can_take_back()
+}
+
+test "a dismount stands once the rival has drawn a card that the player hasn't" {
+  var game = Game.new([lane_of([0, 0])])
+  for move in [Move.ride_on, pick_right, :dismount] { game.play(move) }
+  for _ in 0..3 {
+    expect game.can_take_back()
+    game.move_rival()
+  }
+
+  expect game.rival.ride.drawn.size == 2 and not game.can_take_back()
+}
