@@ -11,7 +11,7 @@ const first_cursor = Pick { bough: 1, basket: :left }
 pub type App {
   pub readonly seed: u64,
   // Whether the player chose the first game's seed, and so the whole run of games.
-  is_seed_given: Bool = false,
+  pub readonly is_seed_given: Bool = false,
   pub readonly game: Game,
   // The pick that the rider on the screen is considering.
   pub readonly cursor: Pick = first_cursor,
@@ -22,12 +22,14 @@ pub type App {
 }
   claim if @is_rival_shown { @game.you.ride.is_over() }
   claim every method except [start_another_game] { @game.keeps_cards_out(old @game) }
-  claim every method except [start_another_game] { @game.your_store() >= (old @game).your_store() }
+  claim every method except [take_back, start_another_game] {
+    @game.your_store() >= (old @game).your_store()
+  }
   // A game keeps its seed as it does its lanes, so the seed that's shown brings them back.
   claim every method except [start_another_game] { @seed == old @seed }
   claim every method { @is_seed_given == old @is_seed_given }
-  // Only the player's own moves change their lean or their baskets, until the lane ends.
-  claim every method except [play, start_another_game] {
+  // Only the player changes their own lean or their baskets, until the lane ends.
+  claim every method except [play, take_back, start_another_game] {
     if @game.past == old @game.past { @game.you == old @game.you }
   }
 
@@ -79,6 +81,23 @@ pub fn App.play(edit self, move: Move) {
   claim @game.you == (old @game.you).after(move) and @game.past == old @game.past
 
   @game.play(move)
+}
+
+pub fn App.can_take_back(self) -> Bool { @game.can_take_back() and not @does_seed_show_next_card() }
+
+// A seed that the player chose tells them nothing new, and no card follows the last tree.
+fn App.does_seed_show_next_card(self) -> Bool {
+  ride = @game.you.ride
+  @game.turn() is :game_over and not @is_seed_given and ride.drawn.size < ride.tree_count()
+}
+
+pub fn App.take_back(edit self) {
+  require @can_take_back()
+
+  // The rival may have moved the cursor, and the next tree's pick starts from it.
+  @cursor = @game.pick_made_here() else panic("the first move at a tree is its pick")
+  if @is_rival_shown { (@is_rival_shown, @sway) = (false, Sway {}) }
+  @game.take_back()
 }
 
 // The cursor stays where it is if there's no such bough.

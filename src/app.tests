@@ -12,8 +12,9 @@ fn screen_after(keys: Str, deck: [Card]) -> Text {
   screen_on(Lane.new("Test Lane", List.filled(10, tree), deck), keys)
 }
 
-fn screen_on(rigged: Lane, keys: Str) -> Text {
-  var app = App { seed: 0, game: Game.new([rigged]) }, session = ui.Session.new((80, 24))
+fn screen_on(rigged: Lane, keys: Str, is_seed_given: Bool = false) -> Text {
+  var app = App { seed: 0, is_seed_given, game: Game.new([rigged]) }
+  var session = ui.Session.new((80, 24))
   session.send_keys(keys)
   session.render((edit provider) => with ui.View = edit provider { view.show(edit app) }).text()
 }
@@ -139,4 +140,15 @@ test "watched or skipped, the rival rides as it would alone, whatever the player
   }
 
   expect skipped.ride() == alone.ride
+}
+
+test "u works on the last screen, unless a seed that's new to the player gives their next card" {
+  (trees, is_seed_given, does_work) = each((2, false, false), (2, true, true), (1, false, true))
+  tree = Tree { boughs: [Bough { reach: 0, fruit: Fruit { red: 6 } }; 3] }
+  rigged = Lane.new("Test Lane", List.filled(trees, tree), [0, 0])
+  last = screen_on(rigged, "r d  ", is_seed_given)
+  expect last.contains("Seed 0") and last.count("6 ♣1") == 2
+  expect last.contains("n new game   u take back   ? rules   q quit") == does_work
+  expect screen_on(rigged, "r d  u", is_seed_given)
+    == if does_work { screen_on(rigged, "r ") } else { last }
 }

@@ -43,6 +43,7 @@ fn handle_keys(edit state: App) {
   if state.can_play(:ride_on) and is_letter_pressed('r') { state.play(:ride_on) }
   if state.can_play(:tip) and is_letter_pressed('t') { state.play(:tip) }
   if state.can_play(:dismount) and is_letter_pressed('d') { state.play(:dismount) }
+  if state.can_take_back() and is_letter_pressed('u') { state.take_back() }
   if state.game.turn() is :rivals | :lane_over and is_confirmed() { state.go_on() }
   if state.is_rival_riding() and ui.every("rival", rival_pace) { state.move_rival() }
   if state.game.turn() is :game_over and is_letter_pressed('n') { state.start_another_game() }
@@ -90,6 +91,7 @@ fn key_hints(state: App) -> List<(Text, Text)> {
     :game_over => hints.push(("n", "new game"))
   }
 
+  if state.can_take_back() { hints.push(("u", "take back")) }
   hints + [("?", "rules"), ("q", "quit")]
 }
 
@@ -133,7 +135,8 @@ pub proof fn screen_hides_the_order(a: App, b: App) {
   require a.game.you.ride == b.game.you.ride, a.game.rival.ride == b.game.rival.ride
   require a.game.past == b.game.past, a.game.lane_names == b.game.lane_names
   require a.cursor == b.cursor, a.is_rival_shown == b.is_rival_shown, identical(a.sway, b.sway)
-  require a.seed == b.seed or a.game.turn() is not :game_over
+  require (a.seed == b.seed and a.is_seed_given == b.is_seed_given)
+    or a.game.turn() is not :game_over
   claim if picture(a) returns first and picture(b) returns second { identical(first, second) }
   claim identical(rules_picture(a), rules_picture(b))
 }

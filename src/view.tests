@@ -212,15 +212,20 @@ test "five lanes end in a verdict, and n starts a game on other lanes" {
   expect player.press("n").contains("Stored: you 0, rival 0") and player.state == App.new(2)
 }
 
-test "no keys take anything out of the store, until a new game" (seed: u64, choices: [u8; 150]) {
+test "no key but u takes anything out of the store, until a new game" (
+  seed: u64,
+  choices: [u8; 150],
+) {
   var player = sit_down(seed)
   player.press("")
   for choice in choices {
     before = player.state
     events = player.session.active_events().filter(event => event is not :key(:char('q' | 'Q'), _))
-    player.session.send_event(events[choice % events.size])
+    sent = events[choice % events.size]
+    player.session.send_event(sent)
     player.press("")
     expect player.state.seed != before.seed
+      or (sent is :key(:char('u' | 'U'), _) and player.state.game.past == before.game.past)
       or player.state.game.your_store() >= before.game.your_store()
   }
 }
@@ -230,6 +235,7 @@ const keys_and_hints: List<(Text, Text)> = [
   ("r", "r ride on"),
   ("t", "t tip"),
   ("d", "d dismount"),
+  ("u", "u take back"),
   ("n", "n new game"),
   (" ", "space "),
   ("\r", "space "),
@@ -301,7 +307,7 @@ test "R rides on and D dismounts, but not when they only end another key's escap
   expect screen.contains("Tree 1/10") and screen.contains("card ←1")
   deciding = player.press("3{left} ")
   expect deciding.contains("Ride on   1 in 15 to spill the baskets")
-  expect part(deciding, 23, 0, 80) == "r ride on   d dismount   ? rules   q quit"
+  expect part(deciding, 23, 0, 80) == "r ride on   d dismount   u take back   ? rules   q quit"
 
   // These are ←, F2, F3 and F4 as various terminals send them, some with Shift or Ctrl.
   other_key = each(left, "\x1bOD", "\x1b[1;5D", "\x1bOQ", "\x1bOR", "\x1b[1;2R", "\x1b[[D")
@@ -323,7 +329,7 @@ test "Caps Lock makes no difference to any screen of a whole game" (seed: u64) {
   set_time_limit(120s)
   var small = sit_down(seed), capital = sit_down(seed), rng = random.stream(seed, 1)
   while small.state.seed == seed {
-    key = rng.choice("rrttddnn    13?".char_list()) else panic("there are keys")
+    key = rng.choice("rrttddunn    13?".char_list()) else panic("there are keys")
     size = (if rng.chance(0.1) { 79 } else { 80 }, 24)
     small.session.resize(size)
     capital.session.resize(size)
@@ -370,7 +376,8 @@ test "a tip is foretold before the pick and after it, and does just what was for
     "┃←4┃ ┃←3┃ │←2│",
     "Tip       store 2 points, then 0 in 14",
   ])
-  expect part(screen, 23, 0, 80) == "r ride on   t tip   d dismount   ? rules   q quit"
+  expect part(screen, 23, 0, 80)
+    == "r ride on   t tip   d dismount   u take back   ? rules   q quit"
   expect player.press(" \r") == screen and player.press("?t?") == screen
 
   expect_shown(player.press(each("t", "T")), [
@@ -479,4 +486,128 @@ test "the rules explain carts, and their longest lines fit" {
     "not your lean.",
     "until it's tipped.",
   ])
+}
+
+fn offers_take_back(screen: Str) -> Bool { part(screen, 23, 0, 80).contains("u take back") }
+
+fn Player.expect_no_take_back(edit self) {
+  (screen, before) = (@press(""), @state)
+  expect not offers_take_back(screen)
+  expect @press("uU") == screen and @state == before
+}
+
+test "a pick is taken back to the table, with the cursor on it, and its card isn't" {
+  var player = sit_down(7)
+  player.expect_no_take_back()
+  picking = player.press("r1{left}")
+  player.expect_no_take_back()
+  expect_shown(player.press(" "), [
+    "Carrying: 3 points", "Lean 2→", "Basket pull ←3", "u take back",
+  ])
+
+  expect player.press("U") == picking and player.state.cursor == Pick { bough: 0, basket: :left }
+  expect_shown(picking, ["Tree 1/10", "Pick a bough", "Road cards remaining: 15"])
+  player.expect_no_take_back()
+  expect_shown(player.press("3{right} "), ["Carrying: 1 point", "Lean 0", "Basket pull 1→"])
+}
+
+test "u takes back the dismount, then the tip, then the pick" {
+  var player = sit_down(7)
+  expect player.press("{to_right(3)}{to_left(2)}td").contains("Stored: you 3,")
+  expect_shown(player.press("u"), [
+    "Stored: you 2,",
+    "Carrying: 1 point",
+    "Chance of falling: 0 in 14",
+  ])
+  player.expect_no_tip()
+  expect_shown(player.press("u"), [
+    "Stored: you 0,", "Carrying: 3 points", "Ride on   2 in 14", "t tip",
+  ])
+  expect_shown(player.press("u"), ["Tree 2/10", "A tip would store 2 and leave 0 in 14"])
+  expect player.state.cursor == Pick { bough: 1, basket: :left }
+  player.expect_no_take_back()
+}
+
+test "tipping and taking back over and over stores nothing twice" {
+  var player = sit_down(7)
+  expect player.press("{to_right(1)}{to_left(2)}tutut").contains("Stored: you 2,")
+  expect_shown(player.press("ur"), ["card 1→ = 4→. Pick a bough", "Stored: you 0,"])
+  player.expect_no_take_back()
+}
+
+test "a fall can't be taken back, then or on the scoreboard" {
+  var player = sit_down(7)
+  expect_shown(player.press("{to_right(1)}{to_left(2)}tr"), [
+    "You fall", "Tree 3/10", "Stored: you 2,",
+  ])
+  player.expect_no_take_back()
+  expect player.press("  ").contains("next lane")
+  player.expect_no_take_back()
+}
+
+test "u on the scoreboard wipes the lane's row, and does nothing in the next lane" {
+  var player = sit_down(7)
+  player.press("{to_right(3)}{to_left(2)}t{to_left(2)}d")
+  _ = player.watch_rival()
+  expect part(player.press(""), 5, 55, 67) == "5 ♣3"
+  expect_shown(player.press("u"), [
+    "Tree 3/10", "Stored: you 2,", "Carrying: 3 points", "Ride on   1 in 13",
+  ])
+  expect player.press("u").contains("Pick a bough")
+  expect player.state.cursor == Pick { bough: 1, basket: :left }
+
+  player.press("1{right} d")
+  _ = player.watch_rival()
+  screen = player.press("")
+  expect part(screen, 5, 55, 67) == "6 ♣3" and part(screen, 5, 67, 80) == "0 fell ♣2"
+  expect part(screen, 6, 55, 80) == ""
+  expect_shown(player.press(" "), ["Lane 2 of 5", "Stored: you 6,"])
+  player.expect_no_take_back()
+}
+
+test "u wipes what the rival stored in this lane, and it stores the same again" {
+  var player = sit_down(7)
+  expect player.press("{to_left(2)}d   ".repeat(3)).contains("Stored: you 6, rival 20")
+  scores = player.press("{to_left(2)}{to_right(1)}t{to_right(2)}{to_left(2)}{to_left(1)}d  ")
+  expect scores.contains("Stored: you 21, rival 24")
+  expect_shown(player.press("u"), [
+    "Stored: you 10, rival 20",
+    "Carrying: 11 points",
+    "Ride on   11 in 11",
+    "Tip       store 9 points, then 3 in 11",
+  ])
+  expect player.press("d  ") == scores
+}
+
+test "u stops the rival, puts the cursor back, and has the rival start again at its usual pace" {
+  var player = sit_down(7)
+  saddle = player.press(to_left(3))
+  before = player.state
+  player.press("d ")
+  expect offers_take_back(player.next_beat()) and player.state.cursor != before.cursor
+  player.session.advance(rival_pace / 2)
+  expect player.press("u") == saddle and player.state == before
+
+  player.press("d ")
+  player.session.advance(rival_pace / 2)
+  expect player.press("").contains("The rival sets off")
+}
+
+test "u stops working when the rival shows the player's next card, watched or skipped" {
+  var player = sit_down(7)
+  player.press("{to_left(2)}d ")
+  for _ in 0..2 { expect offers_take_back(player.next_beat()) }
+  screen = if each(true, false) { player.next_beat() } else { player.press(" ") }
+  expect screen.contains("Tree 2/10")
+  player.expect_no_take_back()
+}
+
+test "u waits behind the rules and on a small terminal" {
+  var player = sit_down(7)
+  before = player.press(to_left(2))
+  (keys, size) = each(("?uU?", (80, 24)), ("uU", (79, 24)), ("uU", (80, 23)))
+  player.session.resize(size)
+  player.press(keys)
+  player.session.resize((80, 24))
+  expect player.press("") == before
 }
