@@ -611,3 +611,55 @@ test "u waits behind the rules and on a small terminal" {
   player.session.resize((80, 24))
   expect player.press("") == before
 }
+
+// An empty key stands for waiting one of the rival's beats.
+fn Player.press_or_wait(edit self, key: Str) -> ignorable Text {
+  if key.is_empty() { @next_beat() } else { @press(key) }
+}
+
+// The sway is only for show, and goes by the time that has passed.
+fn without_sway(take state: App) -> App {
+  state.sway = sway.Sway {}
+  state
+}
+
+const fumbled_keys: List<Text> = [
+  "r", "r", "t", "t", "d", "u", "u", " ", " ", " ", "1", "3", "\x1b[C", "\x1b[D", "", "", "",
+]
+
+// When u acts is worked out from the screen, and the keys since the move are then struck out.
+test "a game full of slips ends just as one in which only the kept keys are typed" (seed: u64) {
+  set_time_limit(120s)
+  var player = sit_down(seed), rng = random.stream(seed, 1), screen = player.press("")
+  var kept = List<Text>(), before_moves = List<(App, Size)>(), unseen_cards = 16
+  while not screen.contains("n new game") or rng.chance(0.8) {
+    key = rng.choice(fumbled_keys) else panic("there are keys")
+    hints = part(screen, 23, 0, 80)
+    is_move = (key == " " and hints.contains("space pick"))
+      or (key == "t" and hints.contains("t tip"))
+      or (key == "d" and hints.contains("d dismount"))
+    is_leaving =
+      (key == "r" and hints.contains("r ride on")) or (key == " " and hints.contains("next lane"))
+    may_take_back =
+      not before_moves.is_empty() and number_after(screen, "remaining: ") >= unseen_cards
+    expect offers_take_back(screen) == may_take_back and hints.ends_with("q quit")
+
+    if is_move { before_moves.push((player.state, kept.size)) }
+    screen = player.press_or_wait(key)
+    if is_leaving {
+      (before_moves, unseen_cards) = ([], number_after(screen, "remaining: "))
+    }
+
+    if key != "u" {
+      kept.push(key)
+    } else if may_take_back {
+      (before, key_count) = before_moves.pop() else panic("there's a move to take back")
+      kept.truncate(key_count)
+      expect without_sway(player.state) == without_sway(before)
+    }
+  }
+
+  var careful = sit_down(seed)
+  for key in kept { careful.press_or_wait(key) }
+  expect without_sway(player.state) == without_sway(careful.state)
+}
