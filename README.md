@@ -30,9 +30,16 @@ round in lanes 2 and 4. The rival has the same ones.
 
 Once the hard cards on one side have gone, it pays to lean that way.
 
+After a slip, `u` takes back your last move at this tree: the dismount, the tip, and then the pick.
+It costs nothing, but never takes back a card or a fall. It also works while you watch the rival and
+on the scoreboard, and the rival then rides that lane afresh. But it stops once the screen has given
+your next card away: when the rival draws a card that you haven't, or when the last screen shows a
+seed that you didn't choose and you had a tree to go.
+
 | Key | What it does |
 |-|-|
 | `r`, `t`, `d` | Ride on, tip, dismount |
+| `u` | Take back your last move at this tree |
 | `↑` `↓` or `1` `2` `3` | Choose a bough |
 | `←` `→` | Choose a basket |
 | Space or Enter | Pick. After your ride: watch the rival, skip its ride, go to the next lane |

@@ -37,6 +37,9 @@ pub fn draw(edit frame: Frame) {
     ink.plain,
   )
 
+  frame.put(1, 19, "Take back", ink.gold)
+  frame.append(" a pick, tip or dismount with u, until a new card or seed is shown.", ink.plain)
+
   frame.put(1, 20, "●", ink.red_apple)
   frame.append(" A red apple is worth 1 point, and ", ink.plain)
   frame.append("★", ink.gold)

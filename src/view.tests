@@ -663,3 +663,9 @@ test "a game full of slips ends just as one in which only the kept keys are type
   for key in kept { careful.press_or_wait(key) }
   expect without_sway(player.state) == without_sway(careful.state)
 }
+
+test "the rules explain taking back" {
+  var player = sit_down(7)
+  expect part(player.press("?"), 19, 0, 80)
+    == "Take back a pick, tip or dismount with u, until a new card or seed is shown."
+}
