@@ -32,6 +32,18 @@ pub type App {
   claim every method except [play, take_back, start_another_game] {
     if @game.past == old @game.past { @game.you == old @game.you }
   }
+  // Once a seed that the player didn't choose has been shown, they never face another of its cards.
+  claim every method except [start_another_game] {
+    if not @is_seed_given and is_past_last_card(old @game) { is_past_last_card(@game) }
+  }
+
+spec fn is_past_last_card(game: Game) -> Bool {
+  claim if result { not game.you.ride.may_draw_again() }
+
+  ride = game.you.ride
+  game.turn() is :game_over
+    or (game.past.size + 1 == game.lane_names.size and ride.drawn.size == ride.tree_count())
+}
 
 // Nobody has moved yet, and the lanes come from the seed alone.
 spec fn App.is_at_start(self) -> Bool { @game == Game.new(orchard.plant(@seed)) }
@@ -52,7 +64,7 @@ pub fn App.new(given_seed: u64?) -> App {
 // The seed gives away every deck, so it's only shown once the game is over.
 pub fn App.shown_seed(self) -> u64? {
   claim (result is not none) == (@game.results().size == @game.lane_names.size)
-  claim if result is some(shown) { shown == @seed }
+  claim if result is some(shown) { shown == @seed and is_past_last_card(@game) }
 
   if @game.turn() is :game_over { @seed } else { none }
 }
@@ -83,7 +95,13 @@ pub fn App.play(edit self, move: Move) {
   @game.play(move)
 }
 
-pub fn App.can_take_back(self) -> Bool { @game.can_take_back() and not @does_seed_show_next_card() }
+pub fn App.can_take_back(self) -> Bool {
+  claim result
+    == (@game.can_take_back()
+      and (@shown_seed() is none or @is_seed_given or @game.you.ride.trees_in_sight().is_empty()))
+
+  @game.can_take_back() and not @does_seed_show_next_card()
+}
 
 // A seed that the player chose tells them nothing new, and no card follows the last tree.
 fn App.does_seed_show_next_card(self) -> Bool {
@@ -93,6 +111,7 @@ fn App.does_seed_show_next_card(self) -> Bool {
 
 pub fn App.take_back(edit self) {
   require @can_take_back()
+  claim @game.you == (old @game).before_last_move() and @game.past == old @game.past
 
   // The rival may have moved the cursor, and the next tree's pick starts from it.
   @cursor = @game.pick_made_here() else panic("the first move at a tree is its pick")

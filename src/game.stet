@@ -31,8 +31,27 @@ pub type Game {
   claim @you.ride.is_over() or @rival.ride.drawn.is_empty()
   // The player's ride shows the deck's order, so the rival rides as if it had never taken place.
   claim @rival == rival.alone_on(@rival.lane, @rival.ride.moves_made())
+  claim leads_to(@steps_here, @you)
+  // Wiping the rival's ride never leaves the player to face a card that it has shown them.
+  claim every method {
+    if @past == old @past {
+      (old @rival.ride.drawn).is_prefix_of(@rival.ride.drawn)
+        or (old @rival.ride.drawn).is_prefix_of(@you.ride.drawn)
+    }
+  }
   claim every method { @keeps_cards_out(old self) }
   claim every method except [take_back] { @your_store() >= (old self).your_store() }
+
+// These steps are all the moves that have been made since the last card, and they end at `end`.
+spec fn leads_to(steps: [Step], end: Attempt) -> Bool {
+  last = steps.last() else return not end.ride.has_picked_here()
+  if last.move is :ride_on or not last.before.ride.allows(last.move) { return false }
+  if last.before.after(last.move) returns next {
+    return next == end and leads_to(steps[..steps.size - 1], last.before)
+  }
+
+  false
+}
 
 // The lanes stay the same, and drawn cards stay out until both riders have finished the lane.
 pub spec fn Game.keeps_cards_out(self, earlier: Game) -> Bool {
@@ -109,16 +128,54 @@ pub fn Game.pick_made_here(self) -> Pick? {
 
 // The riders share a shuffle, so a rival who has gone further has shown the player's next card.
 pub fn Game.can_take_back(self) -> Bool {
+  claim result == (@you.ride.has_picked_here() and @rival.ride.drawn.is_prefix_of(@you.ride.drawn))
+
   not @steps_here.is_empty() and @rival.ride.drawn.size <= @you.ride.drawn.size
 }
+
+pub spec fn Game.before_last_move(self) -> Attempt? { @steps_here.last()?.before }
 
 // Takes back the player's last move, and wipes the rival's ride in this lane.
 pub fn Game.take_back(edit self) {
   require @can_take_back()
+  claim @turn() is :yours and @past == old @past and @you.ride.drawn == old @you.ride.drawn
+  claim @you == (old self).before_last_move()
+  claim @rivals_store() == @past.sum(each => each.rival.stored)
+
+  // Whatever leaves the store goes back into the baskets.
+  claim if @you.ride.stage is :picking {
+    @your_store() == (old self).your_store()
+  } else {
+    @your_store() + @you.ride.carried() == (old self).your_store() + (old @you.ride).carried()
+  }
 
   step = @steps_here.pop() else panic("there was required to be a move to take back")
   @you = step.before
   @rival = Attempt.new(@you.lane)
+}
+
+// However far the rival has got since, taking a move back leaves the very game that there was. That
+// includes the earlier steps, so the same goes for taking those back.
+pub fn counts_as_never_made(before: Game, move: Move, rivals_moves: Size) -> Bool {
+  require before.you.ride.allows(move), move is not :ride_on
+  claim result
+
+  var game = copy before
+  game.play(move)
+  spec played = game
+  for _ in 0..rivals_moves {
+    invariant game.lanes == played.lanes and game.past == played.past
+    invariant game.you == played.you and game.steps_here == played.steps_here
+
+    if game.turn() is :rivals { game.move_rival() }
+  }
+
+  if not game.can_take_back() {
+    return game.rival.ride.drawn.size > before.you.ride.drawn.size
+  }
+
+  game.take_back()
+  game == before
 }
 
 pub fn Game.move_rival(edit self) {

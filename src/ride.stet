@@ -64,6 +64,10 @@ pub fn Ride.trees_in_sight(self) -> [Tree] { @trees[@drawn.size..].first_items(s
 
 pub fn Ride.is_over(self) -> Bool { @stage is :dismounted | :fallen }
 
+pub spec fn Ride.has_picked_here(self) -> Bool {
+  @stage is :deciding | :dismounted and @drawn.size > 0
+}
+
 pub fn Ride.allows(self, move: Move) -> Bool {
   // The end of a ride is final, so spilled fruit can't be stored.
   claim if @is_over() { not result }

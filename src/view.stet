@@ -75,7 +75,7 @@ fn animate(edit state: App) {
   if not state.sway.is_at_rest(target) and ui.every("sway", sway.tick) { state.sway.step(target) }
 }
 
-fn key_hints(state: App) -> List<(Text, Text)> {
+fn key_hints(state: App, can_take_back: Bool) -> List<(Text, Text)> {
   var hints = List<(Text, Text)>()
   if state.can_play(:pick(state.cursor)) {
     hints.append([("↑↓ 1-3", "bough"), ("←→", "basket"), ("space", "pick")])
@@ -91,7 +91,7 @@ fn key_hints(state: App) -> List<(Text, Text)> {
     :game_over => hints.push(("n", "new game"))
   }
 
-  if state.can_take_back() { hints.push(("u", "take back")) }
+  if can_take_back { hints.push(("u", "take back")) }
   hints + [("?", "rules"), ("q", "quit")]
 }
 
@@ -101,10 +101,13 @@ fn draw_centered(edit frame: Frame, inner: Frame) {
   frame.put_frame(column, row, inner)
 }
 
-fn picture(state: App) -> Frame { picture_with_seed(state, state.shown_seed()) }
+fn picture(state: App) -> Frame {
+  picture_with(state, state.shown_seed(), state.can_take_back())
+}
 
-// This is separate so that the proof below can tell that it never reads the state's own seed.
-fn picture_with_seed(state: App, seed: u64?) -> Frame {
+// This is separate so that the proof below can tell that it never reads the state's own seed, or
+// the decks in the steps that can be taken back.
+fn picture_with(state: App, seed: u64?, can_take_back: Bool) -> Frame {
   // The chances are for the rider on the screen, and for the pick under the cursor.
   claim before words.odds(shown) { state.ride().is_exact(shown, state.next_balance()) }
   claim if state.ride().may_draw_again() { words.odds called }
@@ -125,7 +128,7 @@ fn picture_with_seed(state: App, seed: u64?) -> Frame {
   deck_strip.draw(edit frame, state.ride(), state.next_balance())
   if state.game.turn() is :game_over { frame.put(1, 21, words.verdict(state.game), ink.gold) }
   frame.put(1, 22, narration(state), ink.strong)
-  draw_hints(edit frame, key_hints(state))
+  draw_hints(edit frame, key_hints(state, can_take_back))
   frame
 }
 
