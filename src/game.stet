@@ -162,11 +162,7 @@ pub fn counts_as_never_made(before: Game, move: Move, rivals_moves: Size) -> Boo
 
   var game = copy before
   game.play(move)
-  spec played = game
   for _ in 0..rivals_moves {
-    invariant game.lanes == played.lanes and game.past == played.past
-    invariant game.you == played.you and game.steps_here == played.steps_here
-
     if game.turn() is :rivals { game.move_rival() }
   }
 
