@@ -62,16 +62,23 @@ Capital letters do the same as small ones. The mouse is left to the terminal.
   alone, and never throws you. The points and the chance that are given for it, before the pick or
   after, are exactly what it stores and what you then face. The proof stops at the numbers for a
   given pick. Their wording, and that they're on the screen for the cursor's pick, are only tested.
+- **Taking back** a pick, tip or dismount leaves the very game that there was before that move: both
+  rides, both stores, the results and what else can be taken back. That holds if the rival has set
+  off since, too. Putting the cursor back is only tested.
+- **When you may take back.** You may just if you've picked at your tree, the rival has drawn no card
+  that you haven't, and no seed that you didn't choose is on show while you have a tree to go. So you
+  never face a card that the rival has shown you, or any card of a game that has shown such a seed.
 - **Lean.** A wobble adds the card and the baskets' pull to the lean that you had, and is a fall just
   when that's past 5. A pick adds its bough's reach, and every picked apple moves later wobbles one
-  step toward its basket, until it's tipped. Until the lane ends, only your own moves change your
-  lean or your baskets.
+  step toward its basket, until it's tipped. Until the lane ends, only your own moves, and taking
+  them back, change your lean or your baskets.
 - **The cards.** Each of a lane's cards is either drawn or face down, and riding on moves just the
   top one across. A card that you've drawn stays out until both riders have finished the lane.
 - **The store.** Dismounting adds all that you carry to your store, and a tip adds its basket. No
-  other move changes it, not even a fall, and nor does the rival's ride or a new lane. For either
-  rider, what's carried, stored and spilled always adds up to what was picked, and the lanes' results
-  add up to the total.
+  other move changes it, not even a fall, and nor does the rival's ride or a new lane. Points leave
+  it only when you take a move back, and they then go into your baskets. For either rider, what's
+  carried, stored and spilled always adds up to the picks that were kept, and the lanes' results add
+  up to the total.
 - **The rival** has the same trees, carts and shuffle as you, and draws nothing until your ride is
   over. At every point, its ride is the one that it would have had alone, so how you rode makes no
   difference to it. Nor does it know the order of the deck: given two shuffles of a lane, it rides
@@ -94,8 +101,9 @@ of the last.
 - **The screen and the keys.** An onlooker follows both riders through whole games, from nothing but
   the text on the screen, and checks each chance, marked card, lean, tree, cart, tip and store
   against a tally of its own. Two shuffles are also played side by side, and have to look alike in
-  color and motion. `r`, `t`, `d`, `n`, space and Enter act just when the bottom line offers them.
-  Whole games are played side by side with Caps Lock on and off, and have to match after every key.
+  color and motion. `r`, `t`, `d`, `u`, `n`, space and Enter act just when the bottom line offers
+  them. Whole games are played side by side with Caps Lock on and off, and have to match after every
+  key. Games full of slips have to end just as they do when only the kept keys are typed.
 - **The rival's judgment,** on 30 lanes, against a slow model that tries every move over the next
   two trees. No move may beat the rival's on average, and its tips have to beat every other move.
 - **The shuffle,** by statistics on 4,000 games. Every card is as likely at every place of every
