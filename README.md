@@ -49,52 +49,53 @@ Capital letters do the same as small ones. The mouse is left to the terminal.
 
 ## What's proved
 
-- **The chance.** Each chance that the screen puts in words counts exactly the face-down cards that
-  would throw the rider, out of all the face-down cards. That goes for the six in the table, the one
-  on the "Ride on" line and the one above the road cards, and just those cards are marked. While you
-  ride, the chance is your own, and it's given whenever another card can come. The proof stops at the
-  numbers and the marks. Their wording, the percentage and their look on the screen are only tested.
+The proofs are about the rules and the numbers that are worked out from them. That the keys let you
+make these moves, and that each number and mark appears in its place on the screen with the right
+words, is only tested.
+
+- **The chance** counts exactly the face-down cards that would throw the rider, out of all the
+  face-down cards. That goes for the six in the table, the one on the "Ride on" line and the one
+  above the road cards, and just those cards are marked. While you ride, the chance is your own, and
+  one is worked out whenever another card can come. The percentage is only tested, and so is that
+  each face-down card is as likely to come next.
 - **Your moves.** After a card that you survive, you have to pick, from any bough into either basket.
   You may then tip, once, just if that tree has a cart and the basket on its side has fruit. Tip or
   no tip, you may dismount however far you lean, or ride on if there's another tree. Only a fall or
-  a dismount ends a ride, and no move follows either.
+  a dismount ends a ride, and a ride that has ended has no more moves.
 - **A tip** empties the basket on the cart's side, leaves your lean, the other basket and the cards
   alone, and never throws you. The points and the chance that are given for it, before the pick or
-  after, are exactly what it stores and what you then face. The proof stops at the numbers for a
-  given pick. Their wording, and that they're on the screen for the cursor's pick, are only tested.
-- **Taking back** a pick, tip or dismount leaves the very game that there was before that move: both
-  rides, both stores, the results and what else can be taken back. That holds if the rival has set
-  off since, too. Putting the cursor back is only tested.
-- **When you may take back.** You may just if you've picked at your tree, the rival has drawn no card
-  that you haven't, and no seed that you didn't choose is on show while you have a tree to go. So you
-  never face a card that the rival has shown you, or any card of a game that has shown such a seed.
+  after, are exactly what it stores and what you then face. That they're for the pick under the
+  cursor is only tested.
+- **Taking back** a pick, tip or dismount puts the game back just as it was before that move, even
+  if the rival has set off: both rides, both stores, the results and what else you can take back.
+  Putting the cursor back is only tested.
+- **When you may take back.** You may once you've picked at your tree, except in two cases: the rival
+  has drawn a card that you haven't, or the last screen shows a seed that you didn't choose and you
+  had a tree to go. So neither the rival nor that seed ever shows you a card that you then face.
 - **Lean.** A wobble adds the card and the baskets' pull to the lean that you had, and is a fall just
   when that's past 5. A pick adds its bough's reach, and every picked apple moves later wobbles one
   step toward its basket, until it's tipped. Until the lane ends, only your own moves, and taking
   them back, change your lean or your baskets.
 - **The cards.** Each of a lane's cards is either drawn or face down, and riding on moves just the
   top one across. A card that you've drawn stays out until both riders have finished the lane.
-- **The store.** Dismounting adds all that you carry to your store, and a tip adds its basket. No
-  other move changes it, not even a fall, and nor does the rival's ride or a new lane. Points leave
-  it only when you take a move back, and they then go into your baskets. For either rider, what's
-  carried, stored and spilled always adds up to the picks that were kept, and the lanes' results add
-  up to the total.
+- **The store.** Dismounting adds all that you carry to your store, and a tip adds its basket.
+  Taking either back returns those points to your baskets. Nothing else in a game changes your store,
+  not even a fall. For either rider, what's carried, stored and spilled always adds up to the picks
+  that were kept, and the lanes' results add up to the total.
 - **The rival** has the same trees, carts and shuffle as you, and draws nothing until your ride is
   over. At every point, its ride is the one that it would have had alone, so how you rode makes no
   difference to it. Nor does it know the order of the deck: given two shuffles of a lane, it rides
   both the same way until a different card is drawn. After a tip, it always rides on.
 - **The picture** doesn't depend on the order of the face-down cards, on later lanes' decks, or on
-  the seed until the game is over. That's for one picture, with the cursor and the bicycle's sway in
-  a given place. That keys and timers don't move those by the order is only tested.
-- **The seed.** A game's lanes come from its seed alone, and neither changes while you play. That
-  seed is offered to the screen just when both riders have finished every lane. If the first seed was
-  given, each new game has the next. If not, each game's seed is just a random number that's drawn
-  as it starts. That the system's random numbers can't be foretold is assumed. Reading `--seed` and
-  printing the seed are only tested.
+  the seed until the game is over. That the cursor's moves and the bicycle's sway give nothing away
+  is only tested.
+- **The seed.** A game's lanes come from its seed alone, and neither changes while you play. The
+  screen is given that seed just when both riders have finished every lane. With `--seed`, each new
+  game has the next seed. Without it, each game draws a random seed of its own. That the system's
+  random numbers can't be foretold is assumed, and reading `--seed` is only tested.
 
-These cover calls that return. They stop short of the keys, so which move a key makes is only tested.
-Overflow is checked at run time, as is that a move is allowed, and that a new game waits for the end
-of the last.
+The proofs don't rule out a crash or a hang. Overflow is checked at run time, as is that a move is
+allowed, and that a new game waits for the end of the last.
 
 ## What's only tested
 
