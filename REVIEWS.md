@@ -34,3 +34,35 @@ start with the rules closed.
    key's last byte for 100 ms. `←` dismounts, F3 rides on, and F2 quits. `u` mends only the first.
 5. **`q` ends the game without asking,** and it's just below `1` and `2`, which choose a bough.
    Nothing is saved, and a drawn seed hasn't been shown yet, so that game can't be had again.
+
+## 2027-01-08, of c4be283: no bug found
+
+### What was tried
+This review looked where the one above didn't. All of it was on the built program.
+- **The words.** 4,058 games (247,000 keys) in four runs joined by `n`, half of them without
+  `--seed`. The wobble's sum, the line that tells of each move, the percentage and its ≈, the used
+  cards, the gold on the scoreboard, the verdict and the shown seed all matched a separate tally.
+  Nothing panicked, and the program stayed under 4 MB over 1,000 games.
+- **The shuffle.** Those games drew 98,545 cards. The displayed chances foretold 11,884 falls, give
+  or take 83, and there were 11,924.
+- **The picture,** on 6,100 screens once the bicycle was still, some under `NO_COLOR`: the baskets'
+  weights, the fruit and its side, the cart and the spilled apples. A full repaint changed none of
+  those screens, so nothing stale is left behind.
+- **The rival at its own pace,** for 240 rides and 226 tips. It always made the pick under its
+  cursor, and each line about it added up.
+- **The terminal.** In tmux: Ctrl-Z during the rival's ride, `bg`, a resize, `fg` and then `u`. The
+  ride waited, and the shell got its settings back. Also Enter as CR LF and CR NUL, Ctrl-S, other
+  values of `TERM`, the C locale, piped input and output, and the processor's use when idle.
+
+### For the owner to decide
+The five points above are still open. Neither of these breaks a rule, and the keys start with the
+rules closed.
+
+6. **A late "skip" goes past the scoreboard, and loses `u`.** Space turns from "skip" into "next
+   lane" the moment that the rival's ride ends. With `--seed 7`, play the ticket's case 5 up to the
+   dismount, and press space to watch. The rival falls after 2.4 seconds. A space just before that
+   leaves you on the scoreboard with `u` on offer. One a tenth of a second after it starts lane 2,
+   where the dismount can't be taken back.
+7. **At a steep lean, a basket covers part of the cart.** With `--seed 3`, ride on, pick 2 left,
+   ride on and pick 1 left. At lean ←7 the cart reads `║ca╰─5─╯`. Its wheels still show, and the tip
+   is offered as usual.
