@@ -669,3 +669,39 @@ test "the rules explain taking back" {
   expect part(player.press("?"), 19, 0, 80)
     == "Take back a pick, tip or dismount with u, until a new card or seed is shown."
 }
+
+fn bottom_line(screen: Str) -> Text { part(screen, 23, 0, 80) }
+
+const quit_question = "Quit this game?   y quit   any other key play on"
+
+// With seed 7, this ends at the cart at tree 2, carrying 5 points.
+const to_the_cart = to_right(1) + to_left(2)
+
+test "in the middle of a game q asks, and only y then quits" {
+  var player = sit_down(7)
+  at_cart = player.press(to_the_cart)
+  expect_shown(at_cart, ["Tree 2/10", "Road cards remaining: 14", "Ride on   3 in 14"])
+  expect bottom_line(player.press("q")) == quit_question and not player.session.has_quit()
+  expect player.press("r") == at_cart
+  expect player.press("QQy") == at_cart and not player.session.has_quit()
+  expect player.press("t").contains("Stored: you 2,")
+
+  screen = player.press("?q")
+  expect screen.contains("Past 5 either way") and bottom_line(screen) == quit_question
+  player.press("Y")
+  expect player.session.has_quit()
+}
+
+test "the rival waits for the answer, and the space that puts the question away skips nothing" {
+  var player = sit_down(7)
+  player.press("{to_left(2)}d q")
+  player.session.advance(5s)
+  screen = player.press("")
+  expect screen.contains("Tree 0/10") and bottom_line(screen) == quit_question
+  expect_shown(player.press(" "), ["Tree 0/10", "space skip"])
+  expect_shown(player.next_beat(), ["Tree 1/10", "The rival reaches up"])
+
+  expect player.press(" " + " r d  ".repeat(4)).contains("n new game")
+  player.press("q")
+  expect player.session.has_quit()
+}
