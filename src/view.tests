@@ -1,5 +1,6 @@
 // A Session runs the view with no terminal.
 import random { Rng }
+import extra/tui
 import ./onlooker { Onlooker, number_after, part }
 import ./ride { Pick }
 
@@ -704,4 +705,37 @@ test "the rival waits for the answer, and the space that puts the question away 
   expect player.press(" " + " r d  ".repeat(4)).contains("n new game")
   player.press("q")
   expect player.session.has_quit()
+}
+
+// Returns what would come of one more event, and leaves this player as they are.
+fn Player.after(self, event: tui.Event) -> Player {
+  var next = copy self
+  next.session.send_event(event)
+  next.press("")
+  next
+}
+
+// Takes one step of a game that's played at random, with the rules now and then open.
+fn Player.fumble(edit self, edit rng: Rng) {
+  keys = fumbled_keys + ["?", "n"]
+  @press_or_wait(rng.choice(keys) else panic("there are keys"))
+}
+
+fn any_character(edit rng: Rng) -> tui.Event { :key(:char(Char(u8(rng.between(32, 126)))), :plain) }
+
+test "one key quits just if it's q and there's no game to lose, wherever it's pressed" (seed: u64) {
+  set_time_limit(120s)
+  var player = sit_down(seed), rng = random.stream(seed, 1)
+  unplayed = player.state.game
+  player.press("")
+  while player.state.seed == seed {
+    is_under_way = player.state.game != unplayed and player.state.game.results().size < 5
+    listened_for = rng.choice(player.session.active_events()) else panic("there's always Tab")
+    for event in [:key(:char('q'), :plain), listened_for, any_character(edit rng)] {
+      is_q = event is :key(:char('q' | 'Q'), _)
+      expect player.after(event).session.has_quit() == (is_q and not is_under_way)
+    }
+
+    player.fumble(edit rng)
+  }
 }
