@@ -20,6 +20,7 @@ To have `u` there too, rules 1 and 3 would need an exception. For the second cas
 10. Every point that a rider has picked is in exactly one place: their baskets, their store, or spilled by their fall. What's been tipped is never spilled, and never stored twice.
 11. The points and the chance that I'm shown for a tip are exactly what I store and what I face once I've tipped.
 12. A move that's taken back counts as never made, in these rules too. The game ends just as it would have, had I made only the moves that I kept.
+13. On a terminal that's large enough, no single key but Ctrl-C ends a game that's under way.
 
 ## Other rules that a player would notice
 - A lane starts upright with empty baskets, so its first card is always safe. You can't dismount before it.
@@ -37,8 +38,9 @@ To have `u` there too, rules 1 and 3 would need an exception. For the second cas
 - The chance is shown as a fraction of the remaining cards, and its percentage has ≈ if it was rounded.
 - Equal stores are a dead heat. The last screen shows the seed of the game that was just played, and no other screen does.
 - Without `--seed`, each `n` draws a fresh random seed, as the first game does. With `--seed`, every `n` plays the next seed, and 0 follows the largest.
-- `R`, `D`, `T`, `U`, `N` and `Q` do just what `r`, `d`, `t`, `u`, `n` and `q` do, on every screen, even where that's nothing. The bottom line shows small letters.
+- `R`, `D`, `T`, `U`, `N`, `Q` and `Y` do just what `r`, `d`, `t`, `u`, `n`, `q` and `y` do, on every screen, even where that's nothing. The bottom line shows small letters.
 - `←`, F2 and F3 reach the game as Esc sequences that end in `D`, `Q` and `R`, and don't count as those letters. But if a slow link holds up the rest of one for over 50 ms after its first or second byte, it reads as typing, and its letter counts.
 - The mouse is the terminal's: the game never asks for its reports, so you can select the seed in the ordinary way. Some terminals then turn the wheel into `↑` and `↓`.
-- On a terminal under 80 by 24, and while the rules are open, the game waits.
-- Nothing is saved, and `q` quits without asking.
+- On a terminal under 80 by 24, while the rules are open and while `q` is asking, the game waits, rival and all.
+- Nothing is saved. From a game's first card until its last screen, `q` asks first, with the rules open or closed. `y` quits, and any other key or a paste only puts the question away. Ctrl-C, Ctrl-L and Ctrl-Z do what they always do, and aren't an answer.
+- Before the first card, on the last screen and on a terminal that's too small, `q` quits at once. A question that a small terminal hides can't be answered, and is still there when the terminal is large again.

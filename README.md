@@ -43,7 +43,8 @@ seed that you didn't choose and you had a tree to go.
 | `↑` `↓` or `1` `2` `3` | Choose a bough |
 | `←` `→` | Choose a basket |
 | Space or Enter | Pick. After your ride: watch the rival, skip its ride, go to the next lane |
-| `?`, `n`, `q` | Rules, a new game once one is over, quit |
+| `?`, `n` | Rules, a new game once one is over |
+| `q` | Quit. In the middle of a game it asks first: `y` quits, and any other key plays on |
 
 Capital letters do the same as small ones. The mouse is left to the terminal.
 

@@ -18,6 +18,7 @@ pub type App {
   // The screen stays on the end of the player's ride until they ask for the rival's.
   pub readonly is_rival_shown: Bool = false,
   pub are_rules_shown: Bool = false,
+  pub is_asking_to_quit: Bool = false,
   pub sway: Sway = Sway {},
 }
   claim if @is_rival_shown { @game.you.ride.is_over() }

@@ -83,6 +83,12 @@ pub fn Game.turn(self) -> Turn {
   if @past.size + 1 < @lane_names.size { :lane_over } else { :game_over }
 }
 
+// Holds from the first card of the first lane until both riders have finished the last.
+pub fn Game.is_under_way(self) -> Bool {
+  has_started = not @past.is_empty() or not @you.ride.drawn.is_empty()
+  has_started and @turn() is not :game_over
+}
+
 pub fn Game.your_store(self) -> Int { @past.sum(each => each.you.stored) + @you.ride.stored() }
 
 pub fn Game.rivals_store(self) -> Int {

@@ -23,22 +23,26 @@ fn last_screen() -> Text {
   pane.frame(0).text()
 }
 
-test "q quits, and the terminal is put back" {
+test "q and y quit, and the terminal is put back" {
   // If the q were lost, the program would rightly keep running.
   run_as_written()
   Stdin.after(1s, " r")
-  Stdin.after(2s, "q")
+  Stdin.after(2s, "qy")
   expect main() == 0 and Terminal.mode is :normal
   expect Stdout.out.contains("Pick a bough")
 }
 
-test "Q quits from the rules, from the middle of a ride, and on a small terminal" {
+test "Q quits from the rules, on a small terminal, and with Y from the middle of a ride" {
   run_as_written()
-  (keys, columns, shown) =
-    each(("", 80, "Past 5 either way"), (" R", 80, "Pick a bough"), ("", 79, "at least 80 by 24"))
+  (keys, to_quit, columns, shown) = each(
+    ("", "Q", 80, "Past 5 either way"),
+    (" R", "QY", 80, "Pick a bough"),
+    ("", "Q", 79, "at least 80 by 24"),
+  )
+
   Terminal.columns = columns
   Stdin.after(1s, keys)
-  Stdin.after(2s, "Q")
+  Stdin.after(2s, to_quit)
   expect main() == 0 and last_screen().contains(shown)
 }
 
@@ -46,7 +50,7 @@ test "it opens on the rules, and --seed chooses the lanes" {
   run_as_written()
   Env.arguments = ["--seed", "1"]
   Stdin.after(1s, " r")
-  Stdin.after(2s, "q")
+  Stdin.after(2s, "qy")
   expect main() == 0 and Stdout.out.contains("APPLES FROM A HIGH WHEELER")
   expect Stdout.out.contains("Chance of falling: 5 in 15")
 }
@@ -61,6 +65,14 @@ test "Ctrl-C isn't a success" {
   run_as_written()
   Stdin.after(1s, "\x03")
   expect main() == 130
+}
+
+test "Ctrl-L and Ctrl-Z draw the screen afresh and leave the question up, and Ctrl-C interrupts" {
+  run_as_written()
+  Stdin.after(1s, " rq")
+  Stdin.after(2s, each("\x0c", "\x1a"))
+  Stdin.after(3s, "\x03")
+  expect main() == 130 and Stdout.out.utf8_lossy().count("Quit this game?") == 2
 }
 
 test "the terminal is put back after SIGTERM" {
@@ -113,7 +125,7 @@ test "without --seed, each run has other lanes" {
   for _ in 0..8 {
     start = Stdout.out.size
     Stdin.after(1s, " r")
-    Stdin.after(2s, "q")
+    Stdin.after(2s, "qy")
     expect main() == 0
     screens.add(copy Stdout.out[start..])
   }
@@ -125,7 +137,7 @@ test "without --seed, each run has other lanes" {
 fn screen_after(keys: Str) -> Text {
   Stdout.out = []
   Stdin.after(1s, " {keys}")
-  Stdin.after(5s, "q")  // By now the bicycle is still.
+  Stdin.after(5s, "qy")  // By now the bicycle is still.
   expect main() == 0
   last_screen()
 }

@@ -5,6 +5,7 @@ import ./app { App }
 import ./board
 import ./deck_strip
 import ./ink
+import ./keyboard
 import ./rules_page
 import ./scene
 import ./scoreboard
@@ -21,20 +22,50 @@ pub fn show(edit state: App) {
     if columns < width or rows < height {
       // The game's keys are off, so that nobody rides on without seeing the chance.
       ui.text("Please make the terminal at least {width} by {height}, or press q to quit.")
-    } else if state.are_rules_shown {
-      if is_confirmed() or ui.is_pressed(:char('?')) or ui.is_pressed(:escape) {
-        state.are_rules_shown = false
-      }
-
-      ui.canvas((edit frame) => draw_centered(edit frame, rules_picture(state)))
+      if is_letter_pressed('q') { ui.quit() }
     } else {
-      handle_keys(edit state)
-      animate(edit state)
-      ui.canvas((edit frame) => draw_centered(edit frame, picture(state)))
+      handle_events(edit state)
+      ui.canvas((edit frame) => {
+        draw_centered(
+          edit frame,
+          if state.are_rules_shown { rules_picture(state) } else { picture(state) },
+        )
+      })
     }
   })
+}
 
-  if is_letter_pressed('q') { ui.quit() }
+// Behind the question or the rules, the game's keys and timers are off.
+fn handle_events(edit state: App) {
+  // It only quits unasked if no card has been drawn, or if every lane has its result.
+  claim before ui.quit() {
+    game = old state.game
+    old state.is_asking_to_quit
+      or (game.past.is_empty() and game.you.ride.drawn.is_empty())
+      or game.results().size == game.lane_names.size
+  }
+
+  if state.is_asking_to_quit {
+    handle_answer(edit state)
+  } else if is_letter_pressed('q') {
+    if state.game.is_under_way() { state.is_asking_to_quit = true } else { ui.quit() }
+  } else if state.are_rules_shown {
+    if is_confirmed() or ui.is_pressed(:char('?')) or ui.is_pressed(:escape) {
+      state.are_rules_shown = false
+    }
+  } else {
+    handle_keys(edit state)
+    animate(edit state)
+  }
+}
+
+fn handle_answer(edit state: App) {
+  if is_letter_pressed('y') { ui.quit() }
+  ui.on_event(event => {
+    is_key = keyboard.is_key(event)
+    if is_key { state.is_asking_to_quit = false }
+    is_key
+  })
 }
 
 fn handle_keys(edit state: App) {
@@ -128,7 +159,7 @@ fn picture_with(state: App, seed: u64?, can_take_back: Bool) -> Frame {
   deck_strip.draw(edit frame, state.ride(), state.next_balance())
   if state.game.turn() is :game_over { frame.put(1, 21, words.verdict(state.game), ink.gold) }
   frame.put(1, 22, narration(state), ink.strong)
-  draw_hints(edit frame, key_hints(state, can_take_back))
+  draw_bottom_line(edit frame, state, key_hints(state, can_take_back))
   frame
 }
 
@@ -138,6 +169,7 @@ pub proof fn screen_hides_the_order(a: App, b: App) {
   require a.game.you.ride == b.game.you.ride, a.game.rival.ride == b.game.rival.ride
   require a.game.past == b.game.past, a.game.lane_names == b.game.lane_names
   require a.cursor == b.cursor, a.is_rival_shown == b.is_rival_shown, identical(a.sway, b.sway)
+  require a.is_asking_to_quit == b.is_asking_to_quit
   require (a.seed == b.seed and a.is_seed_given == b.is_seed_given)
     or a.game.turn() is not :game_over
   claim if picture(a) returns first and picture(b) returns second { identical(first, second) }
@@ -148,7 +180,7 @@ fn rules_picture(state: App) -> Frame {
   var frame = Frame.new((width, height))
   draw_scene(edit frame, state)
   rules_page.draw(edit frame)
-  draw_hints(edit frame, [("space", "play"), ("q", "quit")])
+  draw_bottom_line(edit frame, state, [("space", "play"), ("q", "quit")])
   frame
 }
 
@@ -172,8 +204,17 @@ fn draw_heading(edit frame: Frame, state: App) {
   frame.put(width - 1 - stores.size, 0, stores, ink.strong)
 }
 
-fn draw_hints(edit frame: Frame, hints: [(Text, Text)]) {
+fn draw_bottom_line(edit frame: Frame, state: App, hints: [(Text, Text)]) {
   frame.put(0, height - 1, " ", ink.plain)
+  if state.is_asking_to_quit {
+    frame.append("Quit this game?   ", ink.strong)
+    append_hints(edit frame, [("y", "quit"), ("any other key", "play on")])
+  } else {
+    append_hints(edit frame, hints)
+  }
+}
+
+fn append_hints(edit frame: Frame, hints: [(Text, Text)]) {
   for (key, action) in hints {
     frame.append(key, ink.gold)
     frame.append(" {action}   ", ink.faint)

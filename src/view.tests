@@ -739,3 +739,35 @@ test "one key quits just if it's q and there's no game to lose, wherever it's pr
     player.fumble(edit rng)
   }
 }
+
+test "any key but y only puts the question away, wherever it was asked" (seed: u64) {
+  set_time_limit(120s)
+  var player = sit_down(seed), rng = random.stream(seed, 1)
+
+  // After Esc come Tab, F1, the keypad's 5, Alt-y and Ctrl-Y.
+  keys = fumbled_keys.filter(key => not key.is_empty())
+    + ["q", "Q", "n", "?", "\r", "\x1b", "\t", "\x1bOP", "\x1b[E", "\x1by", "\x19"]
+  player.press("r")
+  while player.state.game.results().size < 5 {
+    var asked = copy player
+    screen = asked.press("")
+    question = asked.press("q")
+    expect question.lines()[..23] == screen.lines()[..23] and bottom_line(question) == quit_question
+    expect asked.after(:key(:char('y'), :plain)).session.has_quit()
+
+    asked.session.advance(1m)
+    expect asked.press(rng.choice(keys) else panic("there are keys")) == screen
+    expect asked.state.game == player.state.game and not asked.session.has_quit()
+    player.fumble(edit rng)
+  }
+}
+
+test "on a small terminal q quits at once in mid-ride, and a hidden question waits" {
+  var player = sit_down(7)
+  screen = player.press(to_the_cart + each("", "q"))
+  player.session.resize((79, 24))
+  expect player.after(:key(:char('q'), :plain)).session.has_quit()
+  player.press("yr")
+  player.session.resize((80, 24))
+  expect player.press("") == screen and not player.session.has_quit()
+}
