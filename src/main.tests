@@ -183,3 +183,37 @@ test "a new game shows no seed before its last screen" {
   keys = each("", "r d  ", quick_game.trim_end())
   expect seed_on(screen_after("{quick_game}n{keys}")) is none
 }
+
+// With seed 7, this ends at the cart at tree 2, carrying 5 points.
+const to_the_cart = "r1\x1b[C r2\x1b[D "
+
+// Like `screen_after`, with seed 7. Each of `pieces` arrives `gap` after the one before.
+fn screen_after_slowly(pieces: List<Text>, gap: Duration) -> Text {
+  Env.arguments = ["--seed", "7"]
+  Stdout.out = []
+  Stdin.after(1s, " ")
+  for at, piece in pieces { Stdin.after(2s + gap * at, piece) }
+  Stdin.after(5s + gap * pieces.size, "\x03")
+  expect main() == 130
+  last_screen()
+}
+
+test "an arrow or a function key that arrives in two parts makes no move" {
+  run_as_written()
+  (front, rest) = each(
+    ("\x1b[", "D"),
+    ("\x1b", "[D"),
+    ("\x1b", "OD"),
+    ("\x1b", "od"),
+    ("\x1b", "[1;5D"),
+    ("\x1b", "[[D"),
+    ("\x1b", "OR"),
+    ("\x1b", "OQ"),
+    ("\x1b[1;5", "D"),
+  )
+
+  gap = each(100ms, 5s)
+  expect screen_after_slowly([to_the_cart, front, rest], gap)
+    == screen_after_slowly([to_the_cart], gap)
+  expect screen_after_slowly([to_the_cart, front, rest, "D"], gap).contains("Stored: you 5,")
+}

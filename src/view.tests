@@ -771,3 +771,18 @@ test "on a small terminal q quits at once in mid-ride, and a hidden question wai
   player.session.resize((80, 24))
   expect player.press("") == screen and not player.session.has_quit()
 }
+
+// A Session takes the end of each `press` as a pause that's long enough to split a key.
+test "the digit in a split key doesn't move the cursor, and one that only follows Esc does" {
+  var player = sit_down(7)
+  player.press("r\x1b")
+  player.press("[3~")
+  expect player.state.cursor == Pick { bough: 1, basket: :left }
+  player.press(right)
+  expect player.state.cursor == Pick { bough: 1, basket: :right }
+
+  player.press("?\x1b")
+  player.session.advance(1s)
+  expect player.press("3").contains("Pick a bough")
+  expect player.state.cursor == Pick { bough: 2, basket: :right }
+}
