@@ -786,3 +786,50 @@ test "the digit in a split key doesn't move the cursor, and one that only follow
   expect player.press("3").contains("Pick a bough")
   expect player.state.cursor == Pick { bough: 2, basket: :right }
 }
+
+fn one_of(edit rng: Rng, texts: List<Text>) -> Text {
+  rng.choice(texts) else panic("there are some")
+}
+
+// Returns an arrow or a function key in the style of xterm, rxvt or the Linux console, perhaps with
+// Shift, Ctrl or Alt. The keypad's 9 is here too, since it ends in y.
+fn any_special_key(edit rng: Rng) -> Text {
+  start = one_of(edit rng, ["\x1b", "\x1b", "\x1b\x1b"])
+  middle =
+    one_of(edit rng, ["[", "O", "o", "[[", "[3", "[13", "[1;2", "[1;5", "O2", "O1;3", "[23;2"])
+  start + middle + one_of(edit rng, ["D", "Q", "R", "d", "y", "A", "C", "~"])
+}
+
+test "an arrow or a function key never moves or quits, on any screen, wherever it's split" (
+  seed: u64,
+) {
+  var rng = random.new(seed), player = sit_down(7)
+  last_screen = "r d   ".repeat(5)
+  player.press(one_of(edit rng, [
+    "",
+    "?",
+    "r",
+    to_the_cart,
+    to_the_cart + "q",
+    "r d ",
+    last_screen,
+  ]))
+  if rng.chance(0.1) { player.session.resize((79, 24)) }
+
+  game = player.state.game
+  for _ in 0..3 {
+    var piece = ""
+    for char in any_special_key(edit rng).chars {
+      if rng.chance(0.5) { player.press(replace(edit piece, "")) }
+      piece.push_char(char)
+    }
+
+    player.press(piece)
+    expect player.state.game == game and not player.session.has_quit()
+  }
+
+  // Once the key has ended, typing counts again.
+  player.session.resize((80, 24))
+  screen = player.press("")
+  expect player.press("?") != screen
+}
