@@ -21,6 +21,7 @@ To have `u` there too, rules 1 and 3 would need an exception. For the second cas
 11. The points and the chance that I'm shown for a tip are exactly what I store and what I face once I've tipped.
 12. A move that's taken back counts as never made, in these rules too. The game ends just as it would have, had I made only the moves that I kept.
 13. On a terminal that's large enough, no single key but Ctrl-C ends a game that's under way.
+14. An arrow or a function key never rides on, dismounts or quits, however slowly it arrives.
 
 ## Other rules that a player would notice
 - A lane starts upright with empty baskets, so its first card is always safe. You can't dismount before it.
@@ -39,7 +40,7 @@ To have `u` there too, rules 1 and 3 would need an exception. For the second cas
 - Equal stores are a dead heat. The last screen shows the seed of the game that was just played, and no other screen does.
 - Without `--seed`, each `n` draws a fresh random seed, as the first game does. With `--seed`, every `n` plays the next seed, and 0 follows the largest.
 - `R`, `D`, `T`, `U`, `N`, `Q` and `Y` do just what `r`, `d`, `t`, `u`, `n`, `q` and `y` do, on every screen, even where that's nothing. The bottom line shows small letters.
-- `←`, F2 and F3 reach the game as Esc sequences that end in `D`, `Q` and `R`, and don't count as those letters. But if a slow link holds up the rest of one for over 50 ms after its first or second byte, it reads as typing, and its letter counts.
+- When Esc is followed by `[`, `O` or `o`, however late, that key is ignored. So are any digits, `;` or `[` after it, and the one key that comes next, even if that's a whole arrow. If it's another Esc, the rule starts again from there. Ctrl-C, Ctrl-L and Ctrl-Z are never ignored, and don't count as that key. The first Esc may still close the rules or put the question away.
 - The mouse is the terminal's: the game never asks for its reports, so you can select the seed in the ordinary way. Some terminals then turn the wheel into `↑` and `↓`.
 - On a terminal under 80 by 24, while the rules are open and while `q` is asking, the game waits, rival and all.
 - Nothing is saved. From a game's first card until its last screen, `q` asks first, with the rules open or closed. `y` quits, and any other key or a paste only puts the question away. Ctrl-C, Ctrl-L and Ctrl-Z do what they always do, and aren't an answer.

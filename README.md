@@ -48,6 +48,11 @@ seed that you didn't choose and you had a tree to go.
 
 Capital letters do the same as small ones. The mouse is left to the terminal.
 
+On a slow link, an arrow or a function key may arrive in parts, and can't always be told from typing.
+So when Esc is followed by `[`, `O` or `o`, however late, the game ignores that key, any digits, `;`
+or `[` after it, and the one key that comes next. The limit is that a split arrow may be lost, and
+typing that looks like one is ignored too.
+
 ## What's proved
 
 The proofs are about the rules and the numbers that are worked out from them. That the keys let you

@@ -1,6 +1,7 @@
 // The state of the interface, and what the player can do to it.
 import ./balance { Balance, Side }
 import ./game { Game }
+import ./keyboard { Escape }
 import ./orchard
 import ./ride { BoughIndex, Move, Pick, Ride }
 import ./rival
@@ -19,6 +20,7 @@ pub type App {
   pub readonly is_rival_shown: Bool = false,
   pub are_rules_shown: Bool = false,
   pub is_asking_to_quit: Bool = false,
+  pub escape: Escape = :outside,
   pub sway: Sway = Sway {},
 }
   claim if @is_rival_shown { @game.you.ride.is_over() }

@@ -217,3 +217,14 @@ test "an arrow or a function key that arrives in two parts makes no move" {
     == screen_after_slowly([to_the_cart], gap)
   expect screen_after_slowly([to_the_cart, front, rest, "D"], gap).contains("Stored: you 5,")
 }
+
+test "Ctrl-L and Ctrl-Z act in the middle of a split key, and aren't its end" {
+  run_as_written()
+  screen = screen_after_slowly([to_the_cart, "\x1b[", each("\x0c", "\x1a"), "D"], 2s)
+  expect screen.contains("Stored: you 0,") and Stdout.out.utf8_lossy().count("take back") == 2
+}
+
+test "Ctrl-C interrupts in the middle of a split key" {
+  run_as_written()
+  expect screen_after_slowly([to_the_cart, "\x1b["], 100ms).contains("Tree 2/10")
+}

@@ -18,6 +18,9 @@ const rival_pace = 800ms
 
 // This runs again after every key or timer, so it changes the state only inside a handler.
 pub fn show(edit state: App) {
+  // This has to be the first handler. `intercept_keys` won't do, since it isn't given `unknown`.
+  ui.on_event(event => state.escape.swallows(event))
+
   ui.with_size((columns, rows) => {
     if columns < width or rows < height {
       // The game's keys are off, so that nobody rides on without seeing the chance.

@@ -833,3 +833,24 @@ test "an arrow or a function key never moves or quits, on any screen, wherever i
   screen = player.press("")
   expect player.press("?") != screen
 }
+
+test "typing that looks like a split key is ignored up to its last key, whatever that is" {
+  var player = sit_down(7)
+  picking = player.press("r\x1b")
+  player.press(each("[", "O", "o", "[12;[3"))
+  expect player.press(each(" ", "\r", "q", "?", right)) == picking
+  expect player.press(" ").contains("Carrying: 2 points")
+}
+
+test "an Esc that ends one split key may begin another" {
+  var player = sit_down(7)
+  at_cart = player.press(to_the_cart)
+  for piece in ["\x1b", "[", "\x1b", "[", "D"] { expect player.press(piece) == at_cart }
+}
+
+test "a whole key acts after Esc, and what's typed after that counts" {
+  var player = sit_down(7)
+  player.press("r\x1b")
+  player.press("{right}o1")
+  expect player.state.cursor == Pick { bough: 0, basket: :right }
+}
