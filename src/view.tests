@@ -854,3 +854,18 @@ test "a whole key acts after Esc, and what's typed after that counts" {
   player.press("{right}o1")
   expect player.state.cursor == Pick { bough: 0, basket: :right }
 }
+
+test "a space that's meant to skip, and comes just too late, leaves the scoreboard up" {
+  var player = sit_down(7)
+  player.press("{to_right(3)}{to_left(2)}t{to_left(2)}d ")
+  for _ in 0..3 { _ = player.next_beat() }
+  player.session.advance(100ms)
+  screen = player.press(" ")
+  expect part(screen, 5, 55, 67) == "5 ♣3" and part(screen, 5, 67, 80) == "0 fell ♣2"
+  expect bottom_line(screen) == "u take back   ? rules   q quit"
+
+  player.session.advance(2s)
+  expect bottom_line(player.press("")) == "space next lane   u take back   ? rules   q quit"
+  expect_shown(player.press("u"), ["Tree 3/10", "Stored: you 2,", "Carrying: 3 points"])
+  expect_shown(player.press("d   "), ["Lane 2 of 5", "Stored: you 5,"])
+}
