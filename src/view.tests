@@ -869,3 +869,31 @@ test "a space that's meant to skip, and comes just too late, leaves the scoreboa
   expect_shown(player.press("u"), ["Tree 3/10", "Stored: you 2,", "Carrying: 3 points"])
   expect_shown(player.press("d   "), ["Lane 2 of 5", "Stored: you 5,"])
 }
+
+type LateBy = Int where 0 <= it < 1000
+
+test "for just one second after a ride that ends by itself, space and Enter do nothing" (
+  seed: u64,
+  late_by: LateBy,
+) {
+  var player = sit_down(seed), rng = random.stream(seed, 1)
+  player.press("r d   ".repeat(rng.below(4)) + "r d ")
+  while player.state.is_rival_riding() { _ = player.next_beat() }
+  scores = player.state.game
+
+  // A look at the rules or at the question neither ends that second nor makes it longer.
+  (away, back) = rng.choice([("", ""), ("?", " "), ("q", " ")]) else panic("there are three")
+  player.press(away)
+  player.session.advance(Duration.from_ms(late_by))
+  player.press(back + one_of(edit rng, [" ", "\r", " \r "]))
+  player.session.advance(Duration.from_ms(999 - late_by))
+  screen = player.press("")
+  expect player.state.game == scores and screen.contains("the tree where the ride ended")
+  expect not bottom_line(screen).contains("space")
+
+  player.session.advance(1ms)
+  expect bottom_line(player.press("")).starts_with("space next lane")
+    and player.state.game == scores
+  player.press(one_of(edit rng, [" ", "\r"]))
+  expect player.state.game.past.size == scores.past.size + 1
+}
