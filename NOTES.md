@@ -29,6 +29,7 @@ To have `u` there too, rules 1 and 3 would need an exception. For the second cas
 - Only a road card can throw you, and never a reach, so the displayed chance is all the risk there is.
 - Dismounting ends your lane. It's always safe, however far you lean. At the last tree it's the only move, and no chance is shown.
 - After any `u`, the cursor is on the pick that you made at this tree, wherever the rival had moved it. So it starts from there at the next tree too.
+- For one second after the rival's ride ends by itself, space and Enter don't start the next lane, aren't kept for later and aren't offered. The scoreboard shows at once, other keys don't wait, and there's no wait after a skip. That second runs on behind the rules or the question, and space and Enter still put those away.
 - The five lanes always have the same names, cards and carts, and two of them slope to one side. The seed decides the trees and the shuffles.
 - Trees bear more further down a lane, and the first three have no golden apples.
 - Both riders see two trees ahead. The rival plays for the most points on average over those, and ignores the score. It counts on the carts at those and at its own tree, also when it picks.

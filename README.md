@@ -46,6 +46,9 @@ seed that you didn't choose and you had a tree to go.
 | `?`, `n` | Rules, a new game once one is over |
 | `q` | Quit. In the middle of a game it asks first: `y` quits, and any other key plays on |
 
+When the rival's ride ends by itself, space and Enter do nothing for a second, so that a late skip
+doesn't take you past the scoreboard.
+
 Capital letters do the same as small ones. The mouse is left to the terminal.
 
 On a slow link, an arrow or a function key may arrive in parts, and can't always be told from typing.

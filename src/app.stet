@@ -18,12 +18,15 @@ pub type App {
   pub readonly cursor: Pick = first_cursor,
   // The screen stays on the end of the player's ride until they ask for the rival's.
   pub readonly is_rival_shown: Bool = false,
+  // The rival's ride has only just ended, so a key that's pressed now was meant to skip it.
+  pub readonly is_scoreboard_held: Bool = false,
   pub are_rules_shown: Bool = false,
   pub is_asking_to_quit: Bool = false,
   pub escape: Escape = :outside,
   pub sway: Sway = Sway {},
 }
   claim if @is_rival_shown { @game.you.ride.is_over() }
+  claim if @is_scoreboard_held { @game.turn() is :lane_over }
   claim every method except [start_another_game] { @game.keeps_cards_out(old @game) }
   claim every method except [take_back, start_another_game] {
     @game.your_store() >= (old @game).your_store()
@@ -120,6 +123,7 @@ pub fn App.take_back(edit self) {
   @cursor = @game.pick_made_here() else panic("the first move at a tree is its pick")
   if @is_rival_shown { (@is_rival_shown, @sway) = (false, Sway {}) }
   @game.take_back()
+  @is_scoreboard_held = false
 }
 
 // The cursor stays where it is if there's no such bough.
@@ -137,11 +141,18 @@ pub fn App.move_rival(edit self) {
   @game.move_rival()
   ride = @game.rival.ride
   if ride.stage is :picking and rival.choose(ride) is :pick(pick) { @cursor = pick }
+  @is_scoreboard_held = @game.turn() is :lane_over
+}
+
+pub fn App.release_scoreboard(edit self) { @is_scoreboard_held = false }
+
+pub fn App.can_go_on(self) -> Bool {
+  @game.turn() is :rivals | :lane_over and not @is_scoreboard_held
 }
 
 // Goes on from a finished ride: to the rival's ride, to the end of that, and to the next lane.
 pub fn App.go_on(edit self) {
-  require @game.turn() is :rivals | :lane_over
+  require @can_go_on()
   claim @game.your_store() == (old @game).your_store()
 
   if @game.turn() is :lane_over {

@@ -15,11 +15,15 @@ import ./words
 const width = 80
 const height = 24
 const rival_pace = 800ms
+const scoreboard_hold = 1s
 
 // This runs again after every key or timer, so it changes the state only inside a handler.
 pub fn show(edit state: App) {
   // This has to be the first handler. `intercept_keys` won't do, since it isn't given `unknown`.
   ui.on_event(event => state.escape.swallows(event))
+
+  // Unlike the game's own timers, this one runs on behind the rules and the question.
+  if state.is_scoreboard_held and ui.after("hold", scoreboard_hold) { state.release_scoreboard() }
 
   ui.with_size((columns, rows) => {
     if columns < width or rows < height {
@@ -78,7 +82,7 @@ fn handle_keys(edit state: App) {
   if state.can_play(:tip) and is_letter_pressed('t') { state.play(:tip) }
   if state.can_play(:dismount) and is_letter_pressed('d') { state.play(:dismount) }
   if state.can_take_back() and is_letter_pressed('u') { state.take_back() }
-  if state.game.turn() is :rivals | :lane_over and is_confirmed() { state.go_on() }
+  if state.can_go_on() and is_confirmed() { state.go_on() }
   if state.is_rival_riding() and ui.every("rival", rival_pace) { state.move_rival() }
   if state.game.turn() is :game_over and is_letter_pressed('n') { state.start_another_game() }
 }
@@ -121,7 +125,7 @@ fn key_hints(state: App, can_take_back: Bool) -> List<(Text, Text)> {
   match state.game.turn() {
     :yours => {}
     :rivals => hints.push(("space", if state.is_rival_shown { "skip" } else { "watch the rival" }))
-    :lane_over => hints.push(("space", "next lane"))
+    :lane_over => if state.can_go_on() { hints.push(("space", "next lane")) }
     :game_over => hints.push(("n", "new game"))
   }
 
@@ -172,7 +176,7 @@ pub proof fn screen_hides_the_order(a: App, b: App) {
   require a.game.you.ride == b.game.you.ride, a.game.rival.ride == b.game.rival.ride
   require a.game.past == b.game.past, a.game.lane_names == b.game.lane_names
   require a.cursor == b.cursor, a.is_rival_shown == b.is_rival_shown, identical(a.sway, b.sway)
-  require a.is_asking_to_quit == b.is_asking_to_quit
+  require a.is_asking_to_quit == b.is_asking_to_quit, a.is_scoreboard_held == b.is_scoreboard_held
   require (a.seed == b.seed and a.is_seed_given == b.is_seed_given)
     or a.game.turn() is not :game_over
   claim if picture(a) returns first and picture(b) returns second { identical(first, second) }

@@ -144,6 +144,12 @@ fn Player.watch_rival(edit self) -> Onlooker {
   }
 }
 
+// Waits until a scoreboard that the rival rode up to lets the player go on, and presses space.
+fn Player.leave_scoreboard(edit self) -> ignorable Text {
+  @session.advance(1s)
+  @press(" ")
+}
+
 // How the scoreboard has to put a ride.
 fn score_of(ride: Onlooker) -> Text {
   "{ride.points()}{if ride.has_fallen { " fell" } else { "" }} ♣{ride.drawn.size}"
@@ -173,7 +179,7 @@ test "an onlooker agrees with every chance, card and store of a whole game" (see
     // They met the same cards and trees, for as far as both got.
     expect you.drawn.first_items(rival.drawn.size) == rival.drawn.first_items(you.drawn.size)
     expect you.trees.first_items(rival.trees.size) == rival.trees.first_items(you.trees.size)
-    player.press(" ")
+    player.leave_scoreboard()
   }
 }
 
@@ -470,7 +476,7 @@ test "on seed 7 the rival is seen to tip in three lanes, and wins 39 to 10" {
     }
 
     endings.push(player.press(""))
-    player.press(" ")
+    player.leave_scoreboard()
   }
 
   expect tips == ["Lane 3, Tree 2/10: 6", "Lane 4, Tree 2/10: 4", "Lane 5, Tree 2/10: 3"]
@@ -562,7 +568,7 @@ test "u on the scoreboard wipes the lane's row, and does nothing in the next lan
   screen = player.press("")
   expect part(screen, 5, 55, 67) == "6 ♣3" and part(screen, 5, 67, 80) == "0 fell ♣2"
   expect part(screen, 6, 55, 80) == ""
-  expect_shown(player.press(" "), ["Lane 2 of 5", "Stored: you 6,"])
+  expect_shown(player.leave_scoreboard(), ["Lane 2 of 5", "Stored: you 6,"])
   player.expect_no_take_back()
 }
 
@@ -896,4 +902,12 @@ test "for just one second after a ride that ends by itself, space and Enter do n
     and player.state.game == scores
   player.press(one_of(edit rng, [" ", "\r"]))
   expect player.state.game.past.size == scores.past.size + 1
+}
+
+test "u doesn't wait for that second, and a skip after it isn't held up" {
+  var player = sit_down(7)
+  player.press("{to_right(3)}{to_left(2)}t{to_left(2)}d")
+  _ = player.watch_rival()
+  expect_shown(player.press("u"), ["Tree 3/10", "Carrying: 3 points"])
+  expect player.press("d   ").contains("Lane 2 of 5")
 }
