@@ -228,3 +228,15 @@ test "Ctrl-C interrupts in the middle of a split key" {
   run_as_written()
   expect screen_after_slowly([to_the_cart, "\x1b["], 100ms).contains("Tree 2/10")
 }
+
+test "when a drawn seed stops u, the bottom line says so, and the same seed given doesn't stop it" {
+  run_as_written()
+  keys = "r2\x1b[D d   ".repeat(4) + "r3\x1b[D ".repeat(2) + "d  "
+  for _ in 0..2 { Random.below.answer_next(7634375628074704233) }
+  screen = screen_after(keys)
+  expect screen.lines()[23].trim() == "n new game   too late for u: seed shown   ? rules   q quit"
+  expect screen_after("{keys}u") == screen
+
+  Env.arguments = ["--seed", "7634375628074704233"]
+  expect screen_after(keys).lines()[23].trim() == "n new game   u take back   ? rules   q quit"
+}

@@ -911,3 +911,26 @@ test "u doesn't wait for that second, and a skip after it isn't held up" {
   expect_shown(player.press("u"), ["Tree 3/10", "Carrying: 3 points"])
   expect player.press("d   ").contains("Lane 2 of 5")
 }
+
+test "once the rival has shown the next card, the bottom line says that it's too late for u" {
+  var player = sit_down(7)
+  player.press("{to_left(2)}d ")
+  for _ in 0..2 {
+    expect_shown(player.next_beat(), ["Tree 1/10", "u take back"])
+  }
+
+  expect_shown(player.next_beat(), ["Tree 2/10", "The rival falls"])
+  player.session.advance(2s)
+  expect bottom_line(player.press(""))
+    == "space next lane   too late for u: next card shown   ? rules   q quit"
+  player.expect_no_take_back()
+  expect bottom_line(player.press(" ")) == "r ride on   ? rules   q quit"
+}
+
+test "after a fall, the bottom line doesn't mention u" {
+  var player = sit_down(7)
+  screen = player.press("{to_the_cart}tr")
+  expect_shown(screen, ["You fall", "Tree 3/10"])
+  expect bottom_line(screen) == "space watch the rival   ? rules   q quit"
+  expect bottom_line(player.press("  ")) == "space next lane   ? rules   q quit"
+}
