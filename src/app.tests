@@ -1,9 +1,10 @@
 // These tests look at the screen for lanes that are rigged, which only this module can set up.
 import random { Rng }
 import extra/term_ui as ui
-import extra/tui { Run }
+import extra/tui { Frame }
 import ./balance { Bough, Card, Fruit }
 import ./lane { Attempt, Lane }
+import ./onlooker { number_after, part }
 import ./ride { Tree }
 import ./view
 
@@ -43,11 +44,11 @@ fn shuffled(edit rng: Rng, cards: [Card]) -> List<Card> {
   deck
 }
 
-// Returns the screen, with its colors, after these keys and then this much time.
-fn Sitting.look(edit self, keys: Str, wait: Duration) -> List<List<Run>> {
+// Returns the screen after these keys and then this much time.
+fn Sitting.look(edit self, keys: Str, wait: Duration) -> Frame {
   @session.send_keys(keys)
   @session.advance(wait)
-  @session.render((edit provider) => with ui.View = edit provider { view.show(edit @app) }).runs()
+  @session.render((edit provider) => with ui.View = edit provider { view.show(edit @app) })
 }
 
 // The proof in view.stet is about one picture. This also covers what keys and timers do to it.
@@ -67,7 +68,7 @@ test "two shuffles look alike, in color and in motion, until a different card is
 
   script.append(["d", " "] + List.filled(22, "") + [" "])
   for keys in script {
-    (on_a, on_b) = (a.look(keys, 1s), b.look(keys, 1s))
+    (on_a, on_b) = (a.look(keys, 1s).runs(), b.look(keys, 1s).runs())
     (in_a, in_b) = (a.app.game, b.app.game)
     if in_a.you.ride.drawn != in_b.you.ride.drawn { return }
     if in_a.rival.ride.drawn != in_b.rival.ride.drawn { return }
@@ -151,4 +152,47 @@ test "u works on the last screen, unless a seed that's new to the player gives t
   expect last.contains("n new game   u take back   ? rules   q quit") == does_work
   expect screen_on(rigged, "r d  u", is_seed_given)
     == if does_work { screen_on(rigged, "r ") } else { last }
+}
+
+type FewTrees = Int where 1 <= it <= 3
+
+// A game of one short lane often ends in each of the ways that matter here.
+test "after any ride, the bottom line offers u, or says why it's too late, unless it was a fall" (
+  deck: [Card; 3],
+  trees: FewTrees,
+  wanted: FewTrees,
+  is_seed_given: Bool,
+) {
+  tree = Tree { boughs: [Bough { reach: 0, fruit: Fruit { red: 2 } }; 3] }
+  game = Game.new([Lane.new("Test Lane", List.filled(trees, tree), deck)])
+  var sitting = Sitting {
+    app: App { seed: 0, is_seed_given, game },
+    session: ui.Session.new((80, 24)),
+  }
+
+  var screen = sitting.look("r" + " r".repeat(min(wanted, trees) - 1), 0s).text()
+  has_fallen = screen.contains("You fall")
+  if not has_fallen { screen = sitting.look(" d", 0s).text() }
+  your_cards = number_after(screen, "remaining: ")
+
+  // This watches the rival, a move at a time, and stays on the last screen.
+  for beat in 0..9 {
+    about_u = if has_fallen {
+      ""
+    } else if number_after(screen, "remaining: ") < your_cards {
+      "too late for u: next card shown   "
+    } else if screen.contains("Seed 0") and not is_seed_given and wanted < trees {
+      "too late for u: seed shown   "
+    } else {
+      "u take back   "
+    }
+
+    (_, after_first_hint) = part(screen, 23, 0, 80).cut_text("   ")
+    expect after_first_hint == "{about_u}? rules   q quit"
+    var tried = copy sitting
+    expect tried.look("u", 0s).text().contains("d dismount") == about_u.starts_with("u take back")
+    screen = sitting.look(if beat == 0 { " " } else { "" }, 1s).text()
+  }
+
+  expect screen.contains("Seed 0")
 }
