@@ -1,11 +1,7 @@
 # Notes
 
 ## Open questions about the spec
-**Should `u` work even once the screen has given away your next card?** You asked for it all through the rival's ride and on the scoreboard. In two cases that would put you back in the saddle knowing what comes next, against rules 1 and 3. So there the rules win, and `u` isn't offered and does nothing:
-- The rival has drawn a card that you haven't, whether you watched or skipped. It has your shuffle, so that's your next card.
-- The last screen shows a seed that you didn't choose, and the seed gives every deck. `u` still works there under `--seed`, or if you dismounted at the last tree and have no card to come.
-
-To have `u` there too, rules 1 and 3 would need an exception. For the second case, the seed could instead wait for a key of its own.
+None.
 
 ## Rules that must always hold
 1. The chance of falling that I'm shown is exact for the cards remaining, my lean and my baskets. So each remaining card is as likely as any other to come next, whatever I've seen in this lane or an earlier one.
@@ -22,12 +18,14 @@ To have `u` there too, rules 1 and 3 would need an exception. For the second cas
 12. A move that's taken back counts as never made, in these rules too. The game ends just as it would have, had I made only the moves that I kept.
 13. On a terminal that's large enough, no single key but Ctrl-C ends a game that's under way.
 14. An arrow or a function key never rides on, dismounts or quits, however slowly it arrives.
+15. `u` does nothing once the rival has drawn a card that I haven't, or while a seed that I didn't choose is on show and I had a tree to go. Rules 1 and 3 have no exception for it.
 
 ## Other rules that a player would notice
 - A lane starts upright with empty baskets, so its first card is always safe. You can't dismount before it.
 - You have to pick at every tree, and all of a bough's fruit goes into one basket.
 - Only a road card can throw you, and never a reach, so the displayed chance is all the risk there is.
 - Dismounting ends your lane. It's always safe, however far you lean. At the last tree it's the only move, and no chance is shown.
+- Just when rule 15 stops a `u` that would otherwise work, the bottom line says so, where `u take back` would be. It reads `too late for u: next card shown` if the rival has drawn that card, and otherwise `too late for u: seed shown`. It says neither after your fall. Under `--seed`, every game's seed counts as chosen.
 - After any `u`, the cursor is on the pick that you made at this tree, wherever the rival had moved it. So it starts from there at the next tree too.
 - For one second after the rival's ride ends by itself, space and Enter don't start the next lane, aren't kept for later and aren't offered. The scoreboard shows at once, other keys don't wait, and there's no wait after a skip. That second runs on behind the rules or the question, and space and Enter still put those away.
 - The five lanes always have the same names, cards and carts, and two of them slope to one side. The seed decides the trees and the shuffles.

@@ -34,7 +34,8 @@ After a slip, `u` takes back your last move at this tree: the dismount, the tip,
 It costs nothing, but never takes back a card or a fall. It also works while you watch the rival and
 on the scoreboard, and the rival then rides that lane afresh. But it stops once the screen has given
 your next card away: when the rival draws a card that you haven't, or when the last screen shows a
-seed that you didn't choose and you had a tree to go.
+seed that you didn't choose and you had a tree to go. The bottom line then says `too late for u`, and
+which of the two it was.
 
 | Key | What it does |
 |-|-|

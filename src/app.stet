@@ -9,6 +9,9 @@ import ./sway { Sway }
 
 const first_cursor = Pick { bough: 1, basket: :left }
 
+// Whether the player may take a move back, and if not, why.
+pub type TakeBack = allowed | no_move | next_card_shown | seed_shown
+
 pub type App {
   pub readonly seed: u64,
   // Whether the player chose the first game's seed, and so the whole run of games.
@@ -106,7 +109,24 @@ pub fn App.can_take_back(self) -> Bool {
     == (@game.can_take_back()
       and (@shown_seed() is none or @is_seed_given or @game.you.ride.trees_in_sight().is_empty()))
 
-  @game.can_take_back() and not @does_seed_show_next_card()
+  @take_back_status() is :allowed
+}
+
+pub fn App.take_back_status(self) -> TakeBack {
+  // A move that can't be taken back always has a reason, and the reason is true.
+  claim (result is :no_move) == not @game.you.ride.has_picked_here()
+  claim (result is :next_card_shown)
+    == (@game.you.ride.has_picked_here()
+      and not @game.rival.ride.drawn.is_prefix_of(@game.you.ride.drawn))
+  claim if result is :seed_shown {
+    @shown_seed() is not none
+      and not @is_seed_given
+      and not @game.you.ride.trees_in_sight().is_empty()
+  }
+
+  if not @game.has_moved_here() { return :no_move }
+  if @game.is_next_card_shown() { return :next_card_shown }
+  if @does_seed_show_next_card() { :seed_shown } else { :allowed }
 }
 
 // A seed that the player chose tells them nothing new, and no card follows the last tree.

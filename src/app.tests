@@ -170,7 +170,11 @@ test "after any ride, the bottom line offers u, or says why it's too late, unles
     session: ui.Session.new((80, 24)),
   }
 
-  var screen = sitting.look("r" + " r".repeat(min(wanted, trees) - 1), 0s).text()
+  var screen = sitting.look("r", 0s).text()
+  for _ in 1..min(wanted, trees) {
+    if not screen.contains("You fall") { screen = sitting.look(" r", 0s).text() }
+  }
+
   has_fallen = screen.contains("You fall")
   if not has_fallen { screen = sitting.look(" d", 0s).text() }
   your_cards = number_after(screen, "remaining: ")

@@ -132,11 +132,19 @@ pub fn Game.pick_made_here(self) -> Pick? {
   if @steps_here.first()?.move is some(:pick(pick)) { pick } else { none }
 }
 
+pub fn Game.has_moved_here(self) -> Bool {
+  claim result == @you.ride.has_picked_here()
+
+  not @steps_here.is_empty()
+}
+
 // The riders share a shuffle, so a rival who has gone further has shown the player's next card.
+pub fn Game.is_next_card_shown(self) -> Bool { @rival.ride.drawn.size > @you.ride.drawn.size }
+
 pub fn Game.can_take_back(self) -> Bool {
   claim result == (@you.ride.has_picked_here() and @rival.ride.drawn.is_prefix_of(@you.ride.drawn))
 
-  not @steps_here.is_empty() and @rival.ride.drawn.size <= @you.ride.drawn.size
+  @has_moved_here() and not @is_next_card_shown()
 }
 
 pub spec fn Game.before_last_move(self) -> Attempt? { @steps_here.last()?.before }

@@ -1,7 +1,7 @@
 // How the screen is put together, and what each key does.
 import extra/term_ui as ui
 import extra/tui { Frame }
-import ./app { App }
+import ./app { App, TakeBack }
 import ./board
 import ./deck_strip
 import ./ink
@@ -113,7 +113,8 @@ fn animate(edit state: App) {
   if not state.sway.is_at_rest(target) and ui.every("sway", sway.tick) { state.sway.step(target) }
 }
 
-fn key_hints(state: App, can_take_back: Bool) -> List<(Text, Text)> {
+// Each hint is a key and what it does. A remark has no key.
+fn key_hints(state: App, take_back: TakeBack) -> List<(Text, Text)> {
   var hints = List<(Text, Text)>()
   if state.can_play(:pick(state.cursor)) {
     hints.append([("↑↓ 1-3", "bough"), ("←→", "basket"), ("space", "pick")])
@@ -129,7 +130,13 @@ fn key_hints(state: App, can_take_back: Bool) -> List<(Text, Text)> {
     :game_over => hints.push(("n", "new game"))
   }
 
-  if can_take_back { hints.push(("u", "take back")) }
+  match take_back {
+    :allowed => hints.push(("u", "take back"))
+    :no_move => {}
+    :next_card_shown => hints.push(("", "too late for u: next card shown"))
+    :seed_shown => hints.push(("", "too late for u: seed shown"))
+  }
+
   hints + [("?", "rules"), ("q", "quit")]
 }
 
@@ -140,12 +147,12 @@ fn draw_centered(edit frame: Frame, inner: Frame) {
 }
 
 fn picture(state: App) -> Frame {
-  picture_with(state, state.shown_seed(), state.can_take_back())
+  picture_with(state, state.shown_seed(), state.take_back_status())
 }
 
 // This is separate so that the proof below can tell that it never reads the state's own seed, or
 // the decks in the steps that can be taken back.
-fn picture_with(state: App, seed: u64?, can_take_back: Bool) -> Frame {
+fn picture_with(state: App, seed: u64?, take_back: TakeBack) -> Frame {
   // The chances are for the rider on the screen, and for the pick under the cursor.
   claim before words.odds(shown) { state.ride().is_exact(shown, state.next_balance()) }
   claim if state.ride().may_draw_again() { words.odds called }
@@ -166,7 +173,7 @@ fn picture_with(state: App, seed: u64?, can_take_back: Bool) -> Frame {
   deck_strip.draw(edit frame, state.ride(), state.next_balance())
   if state.game.turn() is :game_over { frame.put(1, 21, words.verdict(state.game), ink.gold) }
   frame.put(1, 22, narration(state), ink.strong)
-  draw_bottom_line(edit frame, state, key_hints(state, can_take_back))
+  draw_bottom_line(edit frame, state, key_hints(state, take_back))
   frame
 }
 
@@ -223,7 +230,7 @@ fn draw_bottom_line(edit frame: Frame, state: App, hints: [(Text, Text)]) {
 
 fn append_hints(edit frame: Frame, hints: [(Text, Text)]) {
   for (key, action) in hints {
-    frame.append(key, ink.gold)
-    frame.append(" {action}   ", ink.faint)
+    if not key.is_empty() { frame.append("{key} ", ink.gold) }
+    frame.append("{action}   ", ink.faint)
   }
 }
