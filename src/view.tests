@@ -934,3 +934,23 @@ test "after a fall, the bottom line doesn't mention u" {
   expect bottom_line(screen) == "space watch the rival   ? rules   q quit"
   expect bottom_line(player.press("  ")) == "space next lane   ? rules   q quit"
 }
+
+test "at a steep lean, the whole cart and both baskets show" {
+  (seed, keys, shown) = each(
+    (u64(3), to_left(2) + to_left(1), ["Lean ←7", "╰─5─╯", "╰─0─╯"]),
+    (
+      u64(7),
+      "{to_right(3)}{to_left(2)}t{to_left(2)}{to_right(3)}{to_right(1)}",
+      ["Lean 8→", "╰─2─╯", "╰─3─╯"],
+    ),
+  )
+
+  var player = sit_down(seed)
+  player.press(keys)
+  while player.session.next_timeout() is some(wait) {
+    player.session.advance(wait)
+    player.press("")
+  }
+
+  expect_shown(player.press(""), ["╓────╖", "║cart║", "╚O══O╝", shown[0], shown[1], shown[2]])
+}
