@@ -1,4 +1,5 @@
-import ./balance { Card, Fruit }
+import ./balance { Card, Fruit, Reach }
+import ./onlooker { part }
 import ./ride { Tree }
 
 const apple_tree = Tree {
@@ -73,4 +74,63 @@ test "a cart can still be seen when a rider falls at its tree" {
   ride.wobble(card)
   expect ride.stage is :fallen
   expect (column_of(text_of(ride), "cart") < columns / 2) == (side is :left)
+}
+
+// Returns the characters in a box of the picture, a line for each row.
+fn box_at(screen: Str, column: Int, row: Int, width: Int, height: Int) -> List<Text> {
+  List.filled_by(height, down => part(screen, row + down, column, column + width))
+}
+
+// Returns the two rows of each basket, from left to right. A basket is found by its lower left
+// corner.
+fn baskets_in(screen: Str) -> List<List<Text>> {
+  var corners = List<(Int, Int)>()
+  for row, line in screen.lines() {
+    for column, char in line.char_list() {
+      if char == '╰' { corners.push((column, row)) }
+    }
+  }
+
+  corners.sorted().map(((column, row)) => box_at(screen, column, row - 1, 5, 2))
+}
+
+fn whole_basket(apples: Int) -> List<Text> {
+  rim = "┌" + "●".repeat(min(apples, 3)) + "─".repeat(max(3 - apples, 0)) + "┐"
+  [rim, if apples < 10 { "╰─{apples}─╯" } else { "╰─{apples}╯" }]
+}
+
+fn expect_nothing_hidden(ride: Ride) {
+  screen = text_of(ride)
+  expect baskets_in(screen) == Side.all.map(side => whole_basket(ride.balance.basket(side).red))
+  if ride.cart() is some(side) {
+    expect box_at(screen, if side is :left { 0 } else { 33 }, 12, 6, 3)
+      == ["╓────╖", "║cart║", "╚O══O╝"]
+  }
+}
+
+// A card and a reach add up to 9 at most, and a basket sags no further once it's 4 heavier.
+test "the whole cart and both whole baskets show at every lean and load, on either side" {
+  (cart, basket) = (each(Side.all), each(Side.all))
+  (lean, apples) = (each(-9..=9), each(0, 1, 2, 3, 4, 12))
+  card = Card(lean.clamp(-5, 5))
+  bough = Bough { reach: Reach(lean - card), fruit: Fruit { red: Size(apples) } }
+  var ride = Ride.new([Tree { boughs: [bough; 3], cart }], [card])
+  ride.wobble(card)
+  expect_nothing_hidden(ride)
+  ride.pick(Pick { bough: 0, basket })
+  expect_nothing_hidden(ride)
+  ride.dismount()
+  expect_nothing_hidden(ride)
+}
+
+test "a rider who arrives with a load sees the whole cart and both baskets beside the boughs" {
+  (cart, lean, pull) = (each(Side.all), each(-5..=5), each(-4..=4))
+  card = Card(lean)
+  first = Bough { reach: Reach(-pull), fruit: Fruit { red: Size(pull.abs()) } }
+  var ride = Ride.new([Tree { boughs: [first; 3] }, Tree { ..apple_tree, cart }], [0, card])
+  ride.wobble(0)
+  ride.pick(Pick { bough: 0, basket: if pull < 0 { :left } else { :right } })
+  ride.wobble(card)
+  expect ride.stage is :picking and ride.balance.lean == lean
+  expect_nothing_hidden(ride)
 }
