@@ -33,6 +33,7 @@ None.
 - Both riders see two trees ahead. The rival plays for the most points on average over those, and ignores the score. It counts on the carts at those and at its own tree, also when it picks.
 - The rival tips only where that's strictly better on average than not tipping, so never on a tie or just before dismounting. Its tip is a move of its own, at the pace of the others.
 - Each tree ahead says which side its cart is on, or that it has none. The picture shows a cart for as long as the rider is at its tree, even after a fall or a dismount there.
+- Once the bicycle is still and its rider hasn't fallen, the whole cart and both whole baskets show, for either rider, at any lean and load. A basket that would hang over the cart rests on top of it.
 - At a cart, the screen gives what a tip would store and the chance that it would leave: for the pick under the cursor, and then for as long as you may tip. No other chance or marked card counts on a tip until it's made.
 - The line that tells of a tip, a dismount or a fall gives just what that move stored or spilled. The scoreboard gives all that a ride stored, whether it fell, and at which tree. The ride that stored more is in gold, even if it fell.
 - The chance is shown as a fraction of the remaining cards, and its percentage has ≈ if it was rounded.

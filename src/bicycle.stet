@@ -46,19 +46,24 @@ pub fn draw(edit frame: Frame, pose: Pose) {
   iron.paint(edit frame, ink.plain)
 }
 
-// The heavier basket hangs lower, and each shows its weight.
-pub fn draw_baskets(edit frame: Frame, pose: Pose, balance: Balance) {
+// The top row of something that stands by the road, and the columns that it takes up.
+pub data Ledge { row: Int, first_column: Int, last_column: Int }
+
+// The heavier basket hangs lower, and each shows its weight. One that comes down on `ledge` rests
+// there.
+pub fn draw_baskets(edit frame: Frame, pose: Pose, balance: Balance, ledge: Ledge?) {
   sag = F64(balance.pull().clamp(-4, 4))
-  draw_basket(edit frame, pose.place(-16.0, -36.0), 10.0 - sag, balance.left)
-  draw_basket(edit frame, pose.place(16.0, -36.0), 10.0 + sag, balance.right)
+  draw_basket(edit frame, pose.place(-16.0, -36.0), 10.0 - sag, balance.left, ledge)
+  draw_basket(edit frame, pose.place(16.0, -36.0), 10.0 + sag, balance.right, ledge)
 }
 
-fn draw_basket(edit frame: Frame, hook: Point, drop: F64, fruit: Fruit) {
+fn draw_basket(edit frame: Frame, hook: Point, drop: F64, fruit: Fruit, ledge: Ledge?) {
+  rim = come_to_rest(hook.moved(0.0, drop), ledge)
   var strap = Sketch.new()
-  strap.path([hook, hook.moved(0.0, drop)])
+  strap.path([hook, rim])
   strap.paint(edit frame, wicker)
 
-  (column, row) = hook.moved(0.0, drop).cell()
+  (column, row) = rim.cell()
   golden = min(fruit.golden, 3)
   red = min(fruit.red, 3 - golden)
   frame.put(column - 2, row, "┌", wicker)
@@ -67,6 +72,14 @@ fn draw_basket(edit frame: Frame, hook: Point, drop: F64, fruit: Fruit) {
   frame.append("─".repeat(3 - golden - red) + "┐", wicker)
   frame.put(column - 2, row + 1, "╰───╯", wicker)
   frame.put(column, row + 1, "{fruit.weight()}", ink.strong)
+}
+
+// A basket is five columns wide and two rows high, and `rim` is the middle of its upper row.
+fn come_to_rest(rim: Point, ledge: Ledge?) -> Point {
+  below = ledge else return rim
+  (column, row) = rim.cell()
+  is_over_it = below.first_column - 2 <= column <= below.last_column + 2
+  if is_over_it { rim.moved_by_rows(min(below.row - 2 - row, 0)) } else { rim }
 }
 
 // `reaching_for` is a place in the frame that the nearer arm points to.

@@ -7,6 +7,8 @@ pub data Point { x: F64, y: F64 }
 
 pub fn Point.moved(self, right: F64, down: F64) -> Point { Point { x: @x + right, y: @y + down } }
 
+pub fn Point.moved_by_rows(self, down: Int) -> Point { @moved(0.0, 4.0 * F64(down)) }
+
 // Returns the point that's this share of the way to `other`.
 pub fn Point.toward(self, other: Point, share: F64) -> Point {
   @moved((other.x - @x) * share, (other.y - @y) * share)

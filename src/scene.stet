@@ -1,7 +1,7 @@
 // The picture of a ride: the orchard, the boughs in reach, and the rider among them.
 import extra/tui { Frame, Style }
 import ./balance { Bough, Side }
-import ./bicycle { Pose }
+import ./bicycle { Ledge, Pose }
 import ./dots { Point, Sketch }
 import ./ink
 import ./ride { Pick, Ride }
@@ -9,6 +9,7 @@ import ./words
 
 const columns = 39
 const rows = 16
+const cart_width = 6
 const road = Point { x: 39.0, y: 59.0 }
 const radians_per_lean = 0.08
 const spilling_tilt = 1.0
@@ -33,11 +34,12 @@ pub fn picture(ride: Ride, cursor: Pick, tilt: F64, coat: Style) -> Frame {
   }
 
   // A fallen rider mustn't hide the cart, and the cart mustn't hide any fruit.
-  if ride.cart() is some(side) { draw_cart(edit frame, side) }
+  cart = ride.cart().map(side => cart_top(side))
+  if cart is some(top) { draw_cart(edit frame, top) }
   if ride.stage is :fallen and tilt.abs() > spilling_tilt {
     draw_spill(edit frame, ride)
   } else {
-    bicycle.draw_baskets(edit frame, pose, ride.balance)
+    bicycle.draw_baskets(edit frame, pose, ride.balance, cart)
   }
 
   for index, bough in boughs { draw_fruit(edit frame, index, bough, index == cursor.bough) }
@@ -85,11 +87,15 @@ fn draw_orchard(edit frame: Frame, tree_number: Int) {
   }
 }
 
-// It stands in front of a trunk, clear of the wheel and of a rider who has stepped down.
-fn draw_cart(edit frame: Frame, side: Side) {
+// A cart stands in front of a trunk, clear of the wheel and of a rider who has stepped down.
+fn cart_top(side: Side) -> Ledge {
+  first_column = if side is :left { 0 } else { columns - cart_width }
+  Ledge { row: rows - 4, first_column, last_column: first_column + cart_width - 1 }
+}
+
+fn draw_cart(edit frame: Frame, top: Ledge) {
   for row, line in ["╓────╖", "║cart║", "╚O══O╝"] {
-    column = if side is :left { 0 } else { columns - line.char_count() }
-    frame.put(column, rows - 4 + row, line, ink.cart)
+    frame.put(top.first_column, top.row + row, line, ink.cart)
   }
 }
 
