@@ -19,6 +19,7 @@ None.
 13. On a terminal that's large enough, no single key but Ctrl-C ends a game that's under way.
 14. An arrow or a function key never rides on, dismounts or quits, however slowly it arrives.
 15. `u` does nothing once the rival has drawn a card that I haven't, or while a seed that I didn't choose is on show and I had a tree to go. Rules 1 and 3 have no exception for it.
+16. The same seed and the same moves give the same game as they always have.
 
 ## Other rules that a player would notice
 - A lane starts upright with empty baskets, so its first card is always safe. You can't dismount before it.

@@ -81,7 +81,9 @@ words, is only tested.
   Putting the cursor back is only tested.
 - **When you may take back.** You may once you've picked at your tree, except in two cases: the rival
   has drawn a card that you haven't, or the last screen shows a seed that you didn't choose and you
-  had a tree to go. So neither the rival nor that seed ever shows you a card that you then face.
+  had a tree to go. So neither the rival nor that seed ever shows you a card that you then face. The
+  screen is given a reason just in those two cases, and it's the true one: the rival's card if that
+  applies, and otherwise the seed.
 - **Lean.** A wobble adds the card and the baskets' pull to the lean that you had, and is a fall just
   when that's past 5. A pick adds its bough's reach, and every picked apple moves later wobbles one
   step toward its basket, until it's tipped. Until the lane ends, only your own moves, and taking
@@ -103,6 +105,8 @@ words, is only tested.
   screen is given that seed just when both riders have finished every lane. With `--seed`, each new
   game has the next seed. Without it, each game draws a random seed of its own. That the system's
   random numbers can't be foretold is assumed, and reading `--seed` is only tested.
+- **Quitting.** The handler for a terminal that's large enough never quits a game that's under way
+  unless the question is already up. Which keys ask and answer it is only tested.
 
 The proofs don't rule out a crash or a hang. Overflow is checked at run time, as is that a move is
 allowed, and that a new game waits for the end of the last.
@@ -115,6 +119,11 @@ allowed, and that a new game waits for the end of the last.
   color and motion. `r`, `t`, `d`, `u`, `n`, space and Enter act just when the bottom line offers
   them. Whole games are played side by side with Caps Lock on and off, and have to match after every
   key. Games full of slips have to end just as they do when only the kept keys are typed.
+- **Stray keys.** At each step of whole games, one key quits just if it's `q` and there's no game to
+  lose, and any key but `y` only puts the question away. Arrows and function keys in the styles of
+  three terminals are split at random on each kind of screen, and make no move. The second on the
+  scoreboard is timed to the millisecond.
+- **The cart and the baskets** are read back whole at every lean and sag, on either side.
 - **The rival's judgment,** on 30 lanes, against a slow model that tries every move over the next
   two trees. No move may beat the rival's on average, and its tips have to beat every other move.
 - **The shuffle,** by statistics on 4,000 games. Every card is as likely at every place of every
