@@ -761,8 +761,12 @@ test "any key but y only puts the question away, wherever it was asked" (seed: u
     expect question.lines()[..23] == screen.lines()[..23] and bottom_line(question) == quit_question
     expect asked.after(:key(:char('y'), :plain)).session.has_quit()
 
+    // All that happens in the meantime is that a scoreboard's first second runs out.
     asked.session.advance(1m)
-    expect asked.press(rng.choice(keys) else panic("there are keys")) == screen
+    newly_offered = if player.state.is_scoreboard_held { "space next lane   " } else { "" }
+    answered = asked.press(one_of(edit rng, keys))
+    expect answered.lines()[..23] == screen.lines()[..23]
+    expect bottom_line(answered) == newly_offered + bottom_line(screen)
     expect asked.state.game == player.state.game and not asked.session.has_quit()
     player.fumble(edit rng)
   }
