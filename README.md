@@ -119,10 +119,10 @@ allowed, and that a new game waits for the end of the last.
   color and motion. `r`, `t`, `d`, `u`, `n`, space and Enter act just when the bottom line offers
   them. Whole games are played side by side with Caps Lock on and off, and have to match after every
   key. Games full of slips have to end just as they do when only the kept keys are typed.
-- **Stray keys.** At each step of whole games, one key quits just if it's `q` and there's no game to
-  lose, and any key but `y` only puts the question away. Arrows and function keys in the styles of
-  three terminals are split at random on each kind of screen, and make no move. The second on the
-  scoreboard is timed to the millisecond.
+- **Stray keys.** At places drawn from all through a game, one key quits just if it's `q` and there's
+  no game to lose, and any key but `y` only puts the question away. Arrows and function keys in the
+  styles of three terminals are split at random on each kind of screen, and make no move. The second
+  on the scoreboard is timed to the millisecond.
 - **The cart and the baskets** are read back whole at every lean and sag, on either side.
 - **The rival's judgment,** on 30 lanes, against a slow model that tries every move over the next
   two trees. No move may beat the rival's on average, and its tips have to beat every other move.

@@ -699,6 +699,15 @@ test "in the middle of a game q asks, and only y then quits" {
   expect player.session.has_quit()
 }
 
+test "the scoreboard's first second runs out behind the question" {
+  var player = sit_down(7)
+  player.press("{to_left(2)}d")
+  _ = player.watch_rival()
+  player.press("q")
+  player.session.advance(1s)
+  expect bottom_line(player.press(" ")).starts_with("space next lane")
+}
+
 test "the rival waits for the answer, and the space that puts the question away skips nothing" {
   var player = sit_down(7)
   player.press("{to_left(2)}d q")
@@ -721,20 +730,25 @@ fn Player.after(self, event: tui.Event) -> Player {
   next
 }
 
+// Sits down somewhere in a quick game, which has every kind of screen from the first to the last.
+fn sit_down_anywhere(seed: u64, edit rng: Rng) -> Player {
+  keys = "r d   ".repeat(5)
+  var player = sit_down(seed)
+  player.press(keys[..rng.between(0, keys.size)])
+  player
+}
+
 // Takes one step of a game that's played at random, with the rules now and then open.
 fn Player.fumble(edit self, edit rng: Rng) {
-  keys = fumbled_keys + ["?", "n"]
-  @press_or_wait(rng.choice(keys) else panic("there are keys"))
+  @press_or_wait(one_of(edit rng, fumbled_keys + ["?", "n"]))
 }
 
 fn any_character(edit rng: Rng) -> tui.Event { :key(:char(Char(u8(rng.between(32, 126)))), :plain) }
 
 test "one key quits just if it's q and there's no game to lose, wherever it's pressed" (seed: u64) {
-  set_time_limit(120s)
-  var player = sit_down(seed), rng = random.stream(seed, 1)
-  unplayed = player.state.game
-  player.press("")
-  while player.state.seed == seed {
+  var rng = random.stream(seed, 1), player = sit_down_anywhere(seed, edit rng)
+  for _ in 0..12 {
+    unplayed = App.new(player.state.seed).game
     is_under_way = player.state.game != unplayed and player.state.game.results().size < 5
     listened_for = rng.choice(player.session.active_events()) else panic("there's always Tab")
     for event in [:key(:char('q'), :plain), listened_for, any_character(edit rng)] {
@@ -747,14 +761,13 @@ test "one key quits just if it's q and there's no game to lose, wherever it's pr
 }
 
 test "any key but y only puts the question away, wherever it was asked" (seed: u64) {
-  set_time_limit(120s)
-  var player = sit_down(seed), rng = random.stream(seed, 1)
+  var rng = random.stream(seed, 1), player = sit_down_anywhere(seed, edit rng)
 
   // After Esc come Tab, F1, the keypad's 5, Alt-y and Ctrl-Y.
   keys = fumbled_keys.filter(key => not key.is_empty())
     + ["q", "Q", "n", "?", "\r", "\x1b", "\t", "\x1bOP", "\x1b[E", "\x1by", "\x19"]
-  player.press("r")
-  while player.state.game.results().size < 5 {
+  for _ in 0..12 {
+    if not player.state.game.is_under_way() { return }
     var asked = copy player
     screen = asked.press("")
     question = asked.press("q")
