@@ -10,15 +10,19 @@ and the larger store wins.
 
 It needs a UTF-8 terminal of at least 80 by 24.
 
+A seed decides a game's lanes, and only the last screen shows it. Without `--seed`, every game draws
+a fresh random seed. With it, each new game has the next seed, and 0 follows the largest.
+
 ## How to play
 
 A lane has ten trees and a deck of sixteen road cards. At each tree:
 
 1. **Wobble.** You draw a card, and `lean + basket pull + card` is your new lean. Past 5 either way,
    you fall and spill your baskets. Used cards stay out until the lane ends.
-2. **Pick** one of three boughs, and a basket for its fruit. The reach adds to your lean, and every
-   apple pulls 1 toward its basket in every wobble until it's tipped. A red apple is worth 1 point
-   and a golden one 5. Before you choose, the screen marks the cards that would throw you.
+2. **Pick.** You have to choose one of three boughs, and one basket for all its fruit. The reach adds
+   to your lean, and every apple pulls 1 toward its basket in every wobble until it's tipped. A red
+   apple is worth 1 point and a golden one 5. Before you choose, the screen marks the cards that
+   would throw you.
 3. **Tip,** if there's a cart and you want to. All the fruit in the basket on the cart's side goes
    into your store, where no fall can spill it. Your lean stays as it is, but the basket pull
    changes, for better or worse. The screen says beforehand what a tip would store, and the chance
@@ -45,12 +49,13 @@ which of the two it was.
 | `←` `→` | Choose a basket |
 | Space or Enter | Pick. After your ride: watch the rival, skip its ride, go to the next lane |
 | `?`, `n` | Rules, a new game once one is over |
-| `q` | Quit. In the middle of a game it asks first: `y` quits, and any other key plays on |
+| `q` | Quit. Nothing is saved, so from the first card until the last screen it asks first: `y` quits, and any other key plays on |
 
 When the rival's ride ends by itself, space and Enter do nothing for a second, so that a late skip
 doesn't take you past the scoreboard.
 
-Capital letters do the same as small ones. The mouse is left to the terminal.
+Capital letters do the same as small ones. The mouse is left to the terminal, so you can select the
+seed in the ordinary way. Some terminals turn the wheel into `↑` and `↓`.
 
 On a slow link, an arrow or a function key may arrive in parts, and can't always be told from typing.
 So when Esc is followed by `[`, `O` or `o`, however late, the game ignores that key, any digits, `;`
