@@ -2,19 +2,18 @@
 import random { Rng }
 import extra/term_ui as ui
 import extra/tui { Frame }
-import ./balance { Bough, Card, Fruit }
+import ./balance { Card }
 import ./lane { Attempt, Lane }
-import ./onlooker { number_after, part }
-import ./ride { Tree }
+import ./test_helpers/onlooker { number_after, part }
+import ./test_helpers/rigged { lane_of, tree_of }
 import ./view
 
 fn screen_after(keys: Str, deck: [Card]) -> Text {
-  tree = Tree { boughs: [Bough { reach: 0, fruit: Fruit { red: 5 } }; 3] }
-  screen_on(Lane.new("Test Lane", List.filled(10, tree), deck), keys)
+  screen_on(lane_of(List.filled(10, tree_of(red: 5)), deck), keys)
 }
 
-fn screen_on(rigged: Lane, keys: Str, is_seed_given: Bool = false) -> Text {
-  var app = App { seed: 0, is_seed_given, game: Game.new([rigged]) }
+fn screen_on(test_lane: Lane, keys: Str, is_seed_given: Bool = false) -> Text {
+  var app = App { seed: 0, is_seed_given, game: Game.new([test_lane]) }
   var session = ui.Session.new((80, 24))
   session.send_keys(keys)
   session.render((edit provider) => with ui.View = edit provider { view.show(edit app) }).text()
@@ -32,7 +31,7 @@ type Sitting { app: App, session: ui.Session }
 // Sits down to two lanes, whose decks begin with `known` and are otherwise shuffled by the seed.
 fn sit_down(seed: u64, known: [Card], unknown: [Card]) -> Sitting {
   var rng = random.new(seed)
-  trees = List.filled(10, Tree { boughs: [Bough { reach: 0, fruit: Fruit { red: 1 } }; 3] })
+  trees = List.filled(10, tree_of(red: 1))
   first = Lane.new("First Lane", trees, known + shuffled(edit rng, unknown))
   second = Lane.new("Second Lane", trees, shuffled(edit rng, known + unknown))
   Sitting { app: App { seed, game: Game.new([first, second]) }, session: ui.Session.new((80, 24)) }
@@ -91,17 +90,18 @@ test "the longest warning fits on the screen" {
 }
 
 test "the longest lines about a tip fit on the screen" {
-  tree = Tree { boughs: [Bough { reach: 0, fruit: Fruit { golden: 5 } }; 3], cart: :left }
-  rigged = Lane.new("Test Lane", [tree, tree], [-5; 16])
-  expect screen_on(rigged, "r").contains("A tip would store 25 and leave 15 in 15")
-  expect screen_on(rigged, "r ").contains("Tip       store 25 points, then 15 in 15")
-  expect screen_on(rigged, "r tr").contains("Already stored by tipping: 25 points")
+  tree = tree_of(golden: 5, cart: :left)
+  test_lane = lane_of([tree, tree], [-5; 16])
+  expect screen_on(test_lane, "r").contains("A tip would store 25 and leave 15 in 15")
+  expect screen_on(test_lane, "r ").contains("Tip       store 25 points, then 15 in 15")
+  expect screen_on(test_lane, "r tr").contains("Already stored by tipping: 25 points")
 }
 
 test "a fall at the last tree fits on the scoreboard, with all that was tipped before it" {
-  tree = Tree { boughs: [Bough { reach: 0, fruit: Fruit { golden: 1 } }; 3], cart: :left }
-  rigged = Lane.new("Cider Cobbles", List.filled(10, tree), [0, 0, 0, 0, 0, 0, 0, 0, 5, 5, -5, -5])
-  expect screen_on(rigged, "r t".repeat(9) + "r  ")
+  tree = tree_of(golden: 1, cart: :left)
+  test_lane =
+    Lane.new("Cider Cobbles", List.filled(10, tree), [0, 0, 0, 0, 0, 0, 0, 0, 5, 5, -5, -5])
+  expect screen_on(test_lane, "r t".repeat(9) + "r  ")
     .contains("Cider Cobbles  45 fell ♣10  45 fell ♣10")
 }
 
@@ -145,13 +145,12 @@ test "watched or skipped, the rival rides as it would alone, whatever the player
 
 test "u works on the last screen, unless a seed that's new to the player gives their next card" {
   (trees, is_seed_given, does_work) = each((2, false, false), (2, true, true), (1, false, true))
-  tree = Tree { boughs: [Bough { reach: 0, fruit: Fruit { red: 6 } }; 3] }
-  rigged = Lane.new("Test Lane", List.filled(trees, tree), [0, 0])
-  last = screen_on(rigged, "r d  ", is_seed_given)
+  test_lane = lane_of(List.filled(trees, tree_of(red: 6)), [0, 0])
+  last = screen_on(test_lane, "r d  ", is_seed_given)
   expect last.contains("Seed 0") and last.count("6 ♣1") == 2
   expect last.contains("n new game   u take back   ? rules   q quit") == does_work
-  expect screen_on(rigged, "r d  u", is_seed_given)
-    == if does_work { screen_on(rigged, "r ") } else { last }
+  expect screen_on(test_lane, "r d  u", is_seed_given)
+    == if does_work { screen_on(test_lane, "r ") } else { last }
 }
 
 type FewTrees = Int where 1 <= it <= 3
@@ -163,8 +162,7 @@ test "after any ride, the bottom line offers u, or says why it's too late, unles
   wanted: FewTrees,
   is_seed_given: Bool,
 ) {
-  tree = Tree { boughs: [Bough { reach: 0, fruit: Fruit { red: 2 } }; 3] }
-  game = Game.new([Lane.new("Test Lane", List.filled(trees, tree), deck)])
+  game = Game.new([lane_of(List.filled(trees, tree_of(red: 2)), deck)])
   var sitting = Sitting {
     app: App { seed: 0, is_seed_given, game },
     session: ui.Session.new((80, 24)),

@@ -1,13 +1,10 @@
-import ./balance { Bough, Card, Fruit }
+import ./balance { Card }
 import ./orchard
-import ./ride { Pick, Tree }
+import ./test_helpers/rigged { lane_of, tree_of }
 
 const pick_right: Move = :pick(Pick { bough: 0, basket: :right })
 
-fn lane_of(deck: [Card]) -> Lane {
-  tree = Tree { boughs: [Bough { reach: 0, fruit: Fruit { red: 3 } }; 3] }
-  Lane.new("Test Lane", [tree, tree], deck)
-}
+fn short_lane(deck: [Card]) -> Lane { lane_of(List.filled(2, tree_of(red: 3)), deck) }
 
 fn Game.play_all(edit self, moves: [Move]) {
   for move in moves { @play(move) }
@@ -15,7 +12,7 @@ fn Game.play_all(edit self, moves: [Move]) {
 }
 
 test "a fall loses the baskets and leaves the store" {
-  var game = Game.new([lane_of([0, 0]), lane_of([0, 5])])
+  var game = Game.new([short_lane([0, 0]), short_lane([0, 5])])
   game.play_all([:ride_on, pick_right, :dismount])
   expect game.turn() is :lane_over and game.your_store() == 3 and game.rivals_store() == 6
 
@@ -29,7 +26,7 @@ test "a fall loses the baskets and leaves the store" {
 }
 
 test "a new lane starts upright, with empty baskets and all its cards" {
-  var game = Game.new([lane_of([4, 0]), lane_of([4, 0])])
+  var game = Game.new([short_lane([4, 0]), short_lane([4, 0])])
   game.play_all([:ride_on, pick_right, :dismount])
   game.next_lane()
   expect game.you.ride.balance == balance.Balance {} and game.you.ride.cards == [0, 4]
@@ -71,11 +68,11 @@ test "a dismount, a tip and a pick are taken back in turn, and the card before t
 }
 
 test "nothing can be taken back after a fall, or from the lane before" {
-  var game = Game.new([lane_of([5, 5]), lane_of([0, 5])])
+  var game = Game.new([short_lane([5, 5]), short_lane([0, 5])])
   game.play_all([:ride_on, pick_right, :ride_on])
   expect game.you.ride.stage is :fallen and not game.can_take_back()
 
-  game = Game.new([lane_of([0, 0]), lane_of([0, 0])])
+  game = Game.new([short_lane([0, 0]), short_lane([0, 0])])
   game.play_all([:ride_on, pick_right, :ride_on, pick_right, :dismount])
   expect game.can_take_back()
   game.next_lane()
@@ -83,7 +80,7 @@ test "nothing can be taken back after a fall, or from the lane before" {
 }
 
 test "a dismount stands once the rival has drawn a card that the player hasn't" {
-  var game = Game.new([lane_of([0, 0])])
+  var game = Game.new([short_lane([0, 0])])
   for move in [Move.ride_on, pick_right, :dismount] { game.play(move) }
   for _ in 0..3 {
     expect game.can_take_back()

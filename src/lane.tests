@@ -1,10 +1,9 @@
-import ./balance { Bough, Chance, Fruit }
+import ./balance { Chance }
 import ./orchard
-
-const bough = Bough { reach: 1, fruit: Fruit { red: 2 } }
+import ./test_helpers/rigged { lane_of, tree_of }
 
 fn attempt_at(deck: [Card]) -> Attempt {
-  Attempt.new(Lane.new("Test Lane", List.filled(deck.size, Tree { boughs: [bough; 3] }), deck))
+  Attempt.new(lane_of(List.filled(deck.size, tree_of(reach: 1, red: 2)), deck))
 }
 
 test "cards come up in the lane's order, though the ride lists them sorted" {

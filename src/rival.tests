@@ -1,14 +1,10 @@
 import ./balance { Bough, Fruit }
-import ./lane { Lane }
 import ./orchard
-
-fn tree_of(reach: Int, red: Size) -> Tree {
-  Tree { boughs: [Bough { reach, fruit: Fruit { red } }; 3] }
-}
+import ./test_helpers/rigged { lane_of, tree_of }
 
 // Returns an attempt that has drawn the first card, and is about to pick.
 fn under_first_tree(trees: [Tree], deck: [Card]) -> Attempt {
-  var attempt = Attempt.new(Lane.new("Test Lane", trees, deck))
+  var attempt = Attempt.new(lane_of(trees, deck))
   attempt.play(:ride_on)
   attempt
 }
@@ -20,30 +16,30 @@ fn move_after_picking(trees: [Tree], deck: [Card]) -> Move {
 }
 
 test "it rides on if no card can topple it, and dismounts if all of them would" {
-  expect move_after_picking([tree_of(0, 2), tree_of(0, 1)], [0, 3, -5]) is :ride_on
-  expect move_after_picking([tree_of(0, 2), tree_of(0, 9)], [0, 4, 5]) is :dismount
+  expect move_after_picking([tree_of(red: 2), tree_of(red: 1)], [0, 3, -5]) is :ride_on
+  expect move_after_picking([tree_of(red: 2), tree_of(red: 9)], [0, 4, 5]) is :dismount
 }
 
 test "it takes an even chance only for more than it carries, whichever card is on top" {
   top = each(5, -5)
-  expect move_after_picking([tree_of(0, 2), tree_of(0, 3)], [0, top, -top]) is :ride_on
-  expect move_after_picking([tree_of(0, 2), tree_of(0, 2)], [0, top, -top]) is :dismount
+  expect move_after_picking([tree_of(red: 2), tree_of(red: 3)], [0, top, -top]) is :ride_on
+  expect move_after_picking([tree_of(red: 2), tree_of(red: 2)], [0, top, -top]) is :dismount
 }
 
 test "it counts the second tree in sight, and not a third" {
   deck: List<Card> = [0, 5, -3, -3, -3]
-  (first, poor, rich) = (tree_of(0, 4), tree_of(0, 0), tree_of(0, 50))
+  (first, poor, rich) = (tree_of(red: 4), tree_of(red: 0), tree_of(red: 50))
   expect move_after_picking([first, poor, rich], deck) is :ride_on
   expect move_after_picking([first, poor, poor, rich], deck) is :dismount
 }
 
 test "it fills the basket that offsets its reach" {
-  attempt = under_first_tree([tree_of(-3, 3), tree_of(0, 3)], [0, -5, 5])
+  attempt = under_first_tree([tree_of(reach: -3, red: 3), tree_of(red: 3)], [0, -5, 5])
   expect choose(attempt.ride) is :pick(Pick { basket: :right, .. })
 }
 
 test "at the last tree it reaches for the most points" {
-  var tree = tree_of(0, 4)
+  var tree = tree_of(red: 4)
   tree.boughs[1] = Bough { reach: 4, fruit: Fruit { golden: 1 } }
   expect choose(under_first_tree([tree], [5]).ride) is :pick(Pick { bough: 1, .. })
 }
@@ -62,19 +58,17 @@ test "it's a fair opponent, which usually stores a good load and sometimes falls
   expect points >= 1200 and 15 <= falls <= 50
 }
 
-fn with_cart(tree: Tree, side: Side) -> Tree { Tree { ..tree, cart: side } }
-
 test "it tips to ride on safely, but not when it's safe anyway, or just before dismounting" {
-  cart_tree = with_cart(tree_of(0, 2), :right)
-  expect move_after_picking([cart_tree, tree_of(0, 1)], [0, 4, 5]) is :tip
-  expect move_after_picking([cart_tree, tree_of(0, 1)], [0, 3, -5]) is :ride_on
-  expect move_after_picking([cart_tree, tree_of(0, 1)], [5, 4, 5]) is :dismount
+  cart_tree = tree_of(red: 2, cart: :right)
+  expect move_after_picking([cart_tree, tree_of(red: 1)], [0, 4, 5]) is :tip
+  expect move_after_picking([cart_tree, tree_of(red: 1)], [0, 3, -5]) is :ride_on
+  expect move_after_picking([cart_tree, tree_of(red: 1)], [5, 4, 5]) is :dismount
 }
 
 test "it picks into the basket that it can tip, here or at the next tree" {
-  (side, tree) = (each(Side.all), tree_of(0, 3))
-  here = under_first_tree([with_cart(tree, side), tree], [0, -5, 5])
-  next = under_first_tree([tree, with_cart(tree_of(0, 0), side), tree], [0, -2, -1, 1, 2])
+  (side, tree) = (each(Side.all), tree_of(red: 3))
+  here = under_first_tree([tree_of(red: 3, cart: side), tree], [0, -5, 5])
+  next = under_first_tree([tree, tree_of(cart: side), tree], [0, -2, -1, 1, 2])
   for attempt in [here, next] {
     expect choose(attempt.ride) is :pick(pick) and pick.basket == side
   }

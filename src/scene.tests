@@ -1,6 +1,7 @@
 import ./balance { Card, Fruit, Reach }
-import ./onlooker { part }
 import ./ride { Tree }
+import ./test_helpers/onlooker { part }
+import ./test_helpers/rigged { tree_of }
 
 const apple_tree = Tree {
   boughs: [
@@ -113,8 +114,7 @@ test "the whole cart and both whole baskets show at every lean and load, on eith
   (cart, basket) = (each(Side.all), each(Side.all))
   (lean, apples) = (each(-9..=9), each(0, 1, 2, 3, 4, 12))
   card = Card(lean.clamp(-5, 5))
-  bough = Bough { reach: Reach(lean - card), fruit: Fruit { red: Size(apples) } }
-  var ride = Ride.new([Tree { boughs: [bough; 3], cart }], [card])
+  var ride = Ride.new([tree_of(reach: Reach(lean - card), red: Size(apples), cart: cart)], [card])
   ride.wobble(card)
   expect_nothing_hidden(ride)
   ride.pick(Pick { bough: 0, basket })
@@ -126,8 +126,8 @@ test "the whole cart and both whole baskets show at every lean and load, on eith
 test "a rider who arrives with a load sees the whole cart and both baskets beside the boughs" {
   (cart, lean, pull) = (each(Side.all), each(-5..=5), each(-4..=4))
   card = Card(lean)
-  first = Bough { reach: Reach(-pull), fruit: Fruit { red: Size(pull.abs()) } }
-  var ride = Ride.new([Tree { boughs: [first; 3] }, Tree { ..apple_tree, cart }], [0, card])
+  first = tree_of(reach: Reach(-pull), red: Size(pull.abs()))
+  var ride = Ride.new([first, Tree { ..apple_tree, cart }], [0, card])
   ride.wobble(0)
   ride.pick(Pick { bough: 0, basket: if pull < 0 { :left } else { :right } })
   ride.wobble(card)

@@ -1,7 +1,7 @@
 // A Session runs the view with no terminal.
 import random { Rng }
 import extra/tui
-import ./onlooker { Onlooker, number_after, part }
+import ./test_helpers/onlooker { Onlooker, number_after, part }
 import ./ride { Pick }
 
 const up = "\x1b[A"

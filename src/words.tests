@@ -1,13 +1,13 @@
 import ./balance { Bough }
-import ./lane { Lane }
 import ./ride { Pick, Tree }
+import ./test_helpers/rigged { lane_of, tree_of }
 
 fn bough_of(red: Size) -> Bough { Bough { reach: 0, fruit: Fruit { red } } }
 
 // Plays a game of one tree, whose boughs have 1, 2 and 3 apples. The rival takes the 3.
 fn verdict_after_picking(bough: Int) -> Text {
   tree = Tree { boughs: [bough_of(1), bough_of(2), bough_of(3)] }
-  var game = Game.new([Lane.new("Test Lane", [tree], [0])])
+  var game = Game.new([lane_of([tree], [0])])
   game.play(:ride_on)
   game.play(:pick(Pick { bough, basket: :left }))
   game.play(:dismount)
@@ -21,8 +21,8 @@ test "the larger store wins, and equal stores tie" {
 }
 
 test "the player wins if the rival falls" {
-  tree = Tree { boughs: [bough_of(1); 3] }
-  var game = Game.new([Lane.new("Test Lane", [tree, tree], [5, 5, -5, -5, -5])])
+  tree = tree_of(red: 1)
+  var game = Game.new([lane_of([tree, tree], [5, 5, -5, -5, -5])])
   game.play(:ride_on)
   game.play(:pick(Pick { bough: 0, basket: :left }))
   game.play(:dismount)
