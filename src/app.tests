@@ -4,6 +4,7 @@ import extra/term_ui as ui
 import extra/tui { Frame }
 import ./balance { Card }
 import ./lane { Attempt, Lane }
+import ./test_helpers/keystrokes { left, right }
 import ./test_helpers/onlooker { number_after, part }
 import ./test_helpers/rigged { lane_of, tree_of }
 import ./view
@@ -62,7 +63,7 @@ test "two shuffles look alike, in color and in motion, until a different card is
   // Rides on until the known cards run out, and then watches the rival up to the next lane.
   var script: List<Text> = ["", "?", "?"]
   for tree in 0..known.size {
-    script.append(["r", if tree % 2 == 0 { "\x1b[D" } else { "\x1b[C" }, " "])
+    script.append(["r", if tree % 2 == 0 { left } else { right }, " "])
   }
 
   script.append(["d", " "] + List.filled(22, "") + [" "])
@@ -77,7 +78,7 @@ test "two shuffles look alike, in color and in motion, until a different card is
 
 test "the heaviest load can be carried to the last tree, where no chance is shown" {
   deck: List<Card> = [0, 5, 0, 5, 0, 5, 0, 5, 0, 5]
-  to_last_tree = "r\x1b[D r\x1b[C ".repeat(4) + "r\x1b[D r\x1b[C"
+  to_last_tree = "r{left} r{right} ".repeat(4) + "r{left} r{right}"
   screen = screen_after(to_last_tree, deck)
   expect screen.contains("Tree 10/10") and screen.contains("With this pick: 50 points")
   expect not screen.contains("Chance") and not screen.contains("FALL")

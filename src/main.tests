@@ -3,6 +3,7 @@ import sockets { FakeSignals }
 import system { FakeEnv, FakeLog, FakeStdin, FakeStdout }
 import unix { FakeTerminal }
 import extra/tui
+import ./test_helpers/keystrokes { quick_game, quick_lane, to_left, to_the_cart }
 
 with Env = FakeEnv.new(),
   Log = FakeLog.new(),
@@ -11,8 +12,6 @@ with Env = FakeEnv.new(),
   Stdout, Console = FakeStdout.new(),
   Terminal = FakeTerminal.new()
 
-// In each lane this rides on, picks and dismounts, and then skips the rival's ride.
-const quick_game = "r d   ".repeat(5)
 const leave_full_screen = "\x1b[?1049l"
 
 // Returns what the terminal showed just before the program put it back.
@@ -21,6 +20,23 @@ fn last_screen() -> Text {
   (drawn, _) = Stdout.out.cut_bytes(leave_full_screen)
   _ = pane.push(drawn)
   pane.frame(0).text()
+}
+
+// The ways to end a run.
+table Exit | keys: Str | code: u8 {
+  quit     | "qy"      | 0
+  ctrl_c   | "\x03"    | 130
+}
+
+// Runs the program afresh, closes the rules, and returns the screen that these keys lead to. Each
+// of `late` arrives `gap` after what came before it.
+fn screen_after(keys: Str, late: List<Text> = [], gap: Duration = 0s, exit: Exit = :quit) -> Text {
+  Stdout.out = []
+  Stdin.after(1s, " {keys}")
+  for at, piece in late { Stdin.after(1s + gap * (at + 1), piece) }
+  Stdin.after(5s + gap * late.size, exit.keys)  // By now the bicycle is still.
+  expect main() == exit.code
+  last_screen()
 }
 
 test "q and y quit, and the terminal is put back" {
@@ -133,15 +149,6 @@ test "without --seed, each run has other lanes" {
   expect screens.size == 8
 }
 
-// Runs the program afresh, closes the rules, and returns the screen that these keys lead to.
-fn screen_after(keys: Str) -> Text {
-  Stdout.out = []
-  Stdin.after(1s, " {keys}")
-  Stdin.after(5s, "qy")  // By now the bicycle is still.
-  expect main() == 0
-  last_screen()
-}
-
 fn seed_on(screen: Str) -> u64? {
   (_, rest) = screen.cut_text("Seed ")
   (try (try rest).words().first()).to_u64()
@@ -184,22 +191,9 @@ test "a new game shows no seed before its last screen" {
   expect seed_on(screen_after("{quick_game}n{keys}")) is none
 }
 
-// With seed 7, this ends at the cart at tree 2, carrying 5 points.
-const to_the_cart = "r1\x1b[C r2\x1b[D "
-
-// Like `screen_after`, with seed 7. Each of `pieces` arrives `gap` after the one before.
-fn screen_after_slowly(pieces: List<Text>, gap: Duration) -> Text {
-  Env.arguments = ["--seed", "7"]
-  Stdout.out = []
-  Stdin.after(1s, " ")
-  for at, piece in pieces { Stdin.after(2s + gap * at, piece) }
-  Stdin.after(5s + gap * pieces.size, "\x03")
-  expect main() == 130
-  last_screen()
-}
-
 test "an arrow or a function key that arrives in two parts makes no move" {
   run_as_written()
+  Env.arguments = ["--seed", "7"]
   (front, rest) = each(
     ("\x1b[", "D"),
     ("\x1b", "[D"),
@@ -213,25 +207,27 @@ test "an arrow or a function key that arrives in two parts makes no move" {
   )
 
   gap = each(100ms, 5s)
-  expect screen_after_slowly([to_the_cart, front, rest], gap)
-    == screen_after_slowly([to_the_cart], gap)
-  expect screen_after_slowly([to_the_cart, front, rest, "D"], gap).contains("Stored: you 5,")
+  expect screen_after(to_the_cart, [front, rest], gap, :ctrl_c)
+    == screen_after(to_the_cart, exit: :ctrl_c)
+  expect screen_after(to_the_cart, [front, rest, "D"], gap, :ctrl_c).contains("Stored: you 5,")
 }
 
 test "Ctrl-L and Ctrl-Z act in the middle of a split key, and aren't its end" {
   run_as_written()
-  screen = screen_after_slowly([to_the_cart, "\x1b[", each("\x0c", "\x1a"), "D"], 2s)
+  Env.arguments = ["--seed", "7"]
+  screen = screen_after(to_the_cart, ["\x1b[", each("\x0c", "\x1a"), "D"], 2s, :ctrl_c)
   expect screen.contains("Stored: you 0,") and Stdout.out.utf8_lossy().count("take back") == 2
 }
 
 test "Ctrl-C interrupts in the middle of a split key" {
   run_as_written()
-  expect screen_after_slowly([to_the_cart, "\x1b["], 100ms).contains("Tree 2/10")
+  Env.arguments = ["--seed", "7"]
+  expect screen_after(to_the_cart, ["\x1b["], 100ms, :ctrl_c).contains("Tree 2/10")
 }
 
 test "when a drawn seed stops u, the bottom line says so, and the same seed given doesn't stop it" {
   run_as_written()
-  keys = "r2\x1b[D d   ".repeat(4) + "r3\x1b[D ".repeat(2) + "d  "
+  keys = quick_lane.repeat(4) + to_left(3).repeat(2) + "d  "
   for _ in 0..2 { Random.below.answer_next(7634375628074704233) }
   screen = screen_after(keys)
   expect screen.lines()[23].trim() == "n new game   too late for u: seed shown   ? rules   q quit"

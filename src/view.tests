@@ -1,13 +1,12 @@
 // A Session runs the view with no terminal.
 import random { Rng }
 import extra/tui
-import ./test_helpers/onlooker { Onlooker, number_after, part }
 import ./ride { Pick }
-
-const up = "\x1b[A"
-const down = "\x1b[B"
-const right = "\x1b[C"
-const left = "\x1b[D"
+import ./test_helpers/keystrokes {
+  down, fumbled_keys, left, one_of, past_the_cart, quick_game, quick_lane, right, to_left, to_right,
+  to_the_cart, up,
+}
+import ./test_helpers/onlooker { Onlooker, number_after, part }
 
 type Player { state: App, session: ui.Session }
 
@@ -354,11 +353,6 @@ test "each tree ahead says whether it has a cart, and on which side" {
   expect carts_ahead(player.press(" d   ")) == ("no cart", "cart on right")
 }
 
-// These ride on, and then pick from a bough into the left or the right basket.
-fn to_left(bough: Int) -> Text { "r{bough}{left} " }
-
-fn to_right(bough: Int) -> Text { "r{bough}{right} " }
-
 fn expect_shown(screen: Str, texts: List<Text>) {
   for text in texts { expect screen.contains(text) }
 }
@@ -400,7 +394,7 @@ test "a tip is foretold before the pick and after it, and does just what was for
 
 test "a ride with two tips and a dismount scores all three" {
   var player = sit_down(7)
-  screen = player.press("{to_right(3)}{to_left(2)}t{to_left(2)}")
+  screen = player.press(past_the_cart)
   expect screen.contains("Tree 3/10") and not screen.contains("You tip")
   player.expect_no_tip()
   expect_shown(player.press(to_right(1).repeat(2)), [
@@ -417,7 +411,7 @@ test "a ride with two tips and a dismount scores all three" {
 
 test "a tip can raise the chance, and the fall spills only what's still in the baskets" {
   var player = sit_down(7)
-  expect_shown(player.press("{to_right(1)}{to_left(2)}"), [
+  expect_shown(player.press(to_the_cart), [
     "Ride on   3 in 14",
     "Tip       store 2 points, then 7 in 14",
   ])
@@ -453,7 +447,7 @@ test "a ride that has ended at a cart can't tip what it spilled or stored" {
 
 test "a rider may dismount with both baskets empty" {
   var player = sit_down(7)
-  player.press("{to_left(2)}d   ".repeat(2))
+  player.press(quick_lane.repeat(2))
   expect_shown(player.press(to_left(1).repeat(2)), [
     "Stored: you 4,",
     "Ride on   5 in 14",
@@ -537,16 +531,14 @@ test "u takes back the dismount, then the tip, then the pick" {
 
 test "tipping and taking back over and over stores nothing twice" {
   var player = sit_down(7)
-  expect player.press("{to_right(1)}{to_left(2)}tutut").contains("Stored: you 2,")
+  expect player.press("{to_the_cart}tutut").contains("Stored: you 2,")
   expect_shown(player.press("ur"), ["card 1→ = 4→. Pick a bough", "Stored: you 0,"])
   player.expect_no_take_back()
 }
 
 test "a fall can't be taken back, then or on the scoreboard" {
   var player = sit_down(7)
-  expect_shown(player.press("{to_right(1)}{to_left(2)}tr"), [
-    "You fall", "Tree 3/10", "Stored: you 2,",
-  ])
+  expect_shown(player.press("{to_the_cart}tr"), ["You fall", "Tree 3/10", "Stored: you 2,"])
   player.expect_no_take_back()
   expect player.press("  ").contains("next lane")
   player.expect_no_take_back()
@@ -554,7 +546,7 @@ test "a fall can't be taken back, then or on the scoreboard" {
 
 test "u on the scoreboard wipes the lane's row, and does nothing in the next lane" {
   var player = sit_down(7)
-  player.press("{to_right(3)}{to_left(2)}t{to_left(2)}d")
+  player.press("{past_the_cart}d")
   _ = player.watch_rival()
   expect part(player.press(""), 5, 55, 67) == "5 ♣3"
   expect_shown(player.press("u"), [
@@ -574,7 +566,7 @@ test "u on the scoreboard wipes the lane's row, and does nothing in the next lan
 
 test "u wipes what the rival stored in this lane, and it stores the same again" {
   var player = sit_down(7)
-  expect player.press("{to_left(2)}d   ".repeat(3)).contains("Stored: you 6, rival 20")
+  expect player.press(quick_lane.repeat(3)).contains("Stored: you 6, rival 20")
   scores = player.press("{to_left(2)}{to_right(1)}t{to_right(2)}{to_left(2)}{to_left(1)}d  ")
   expect scores.contains("Stored: you 21, rival 24")
   expect_shown(player.press("u"), [
@@ -630,17 +622,13 @@ fn without_sway(take state: App) -> App {
   state
 }
 
-const fumbled_keys: List<Text> = [
-  "r", "r", "t", "t", "d", "u", "u", " ", " ", " ", "1", "3", "\x1b[C", "\x1b[D", "", "", "",
-]
-
 // When u acts is worked out from the screen, and the keys since the move are then struck out.
 test "a game full of slips ends just as one in which only the kept keys are typed" (seed: u64) {
   set_time_limit(120s)
   var player = sit_down(seed), rng = random.stream(seed, 1), screen = player.press("")
   var kept = List<Text>(), before_moves = List<(App, Size)>(), unseen_cards = 16
   while not screen.contains("n new game") or rng.chance(0.8) {
-    key = rng.choice(fumbled_keys) else panic("there are keys")
+    key = one_of(edit rng, fumbled_keys)
     hints = part(screen, 23, 0, 80)
     is_move = (key == " " and hints.contains("space pick"))
       or (key == "t" and hints.contains("t tip"))
@@ -680,9 +668,6 @@ test "the rules explain taking back" {
 fn bottom_line(screen: Str) -> Text { part(screen, 23, 0, 80) }
 
 const quit_question = "Quit this game?   y quit   any other key play on"
-
-// With seed 7, this ends at the cart at tree 2, carrying 5 points.
-const to_the_cart = to_right(1) + to_left(2)
 
 test "in the middle of a game q asks, and only y then quits" {
   var player = sit_down(7)
@@ -732,9 +717,8 @@ fn Player.after(self, event: tui.Event) -> Player {
 
 // Sits down somewhere in a quick game, which has every kind of screen from the first to the last.
 fn sit_down_anywhere(seed: u64, edit rng: Rng) -> Player {
-  keys = "r d   ".repeat(5)
   var player = sit_down(seed)
-  player.press(keys[..rng.between(0, keys.size)])
+  player.press(quick_game[..rng.between(0, quick_game.size)])
   player
 }
 
@@ -810,10 +794,6 @@ test "the digit in a split key doesn't move the cursor, and one that only follow
   expect player.state.cursor == Pick { bough: 2, basket: :right }
 }
 
-fn one_of(edit rng: Rng, texts: List<Text>) -> Text {
-  rng.choice(texts) else panic("there are some")
-}
-
 // Returns an arrow or a function key in the style of xterm, rxvt or the Linux console, perhaps with
 // Shift, Ctrl or Alt. The keypad's 9 is here too, since it ends in y.
 fn any_special_key(edit rng: Rng) -> Text {
@@ -827,16 +807,7 @@ test "an arrow or a function key never moves or quits, on any screen, wherever i
   seed: u64,
 ) {
   var rng = random.new(seed), player = sit_down(7)
-  last_screen = "r d   ".repeat(5)
-  player.press(one_of(edit rng, [
-    "",
-    "?",
-    "r",
-    to_the_cart,
-    to_the_cart + "q",
-    "r d ",
-    last_screen,
-  ]))
+  player.press(one_of(edit rng, ["", "?", "r", to_the_cart, to_the_cart + "q", "r d ", quick_game]))
   if rng.chance(0.1) { player.session.resize((79, 24)) }
 
   game = player.state.game
@@ -880,7 +851,7 @@ test "a whole key acts after Esc, and what's typed after that counts" {
 
 test "a space that's meant to skip, and comes just too late, leaves the scoreboard up" {
   var player = sit_down(7)
-  player.press("{to_right(3)}{to_left(2)}t{to_left(2)}d ")
+  player.press("{past_the_cart}d ")
   for _ in 0..3 { _ = player.next_beat() }
   player.session.advance(100ms)
   screen = player.press(" ")
@@ -900,7 +871,7 @@ test "for just one second after a ride that ends by itself, space and Enter do n
   late_by: LateBy,
 ) {
   var player = sit_down(seed), rng = random.stream(seed, 1)
-  player.press("r d   ".repeat(rng.below(4)) + "r d ")
+  player.press(quick_lane.repeat(rng.below(4)) + "r d ")
   while player.state.is_rival_riding() { _ = player.next_beat() }
   scores = player.state.game
 
@@ -923,7 +894,7 @@ test "for just one second after a ride that ends by itself, space and Enter do n
 
 test "u doesn't wait for that second, and a skip after it isn't held up" {
   var player = sit_down(7)
-  player.press("{to_right(3)}{to_left(2)}t{to_left(2)}d")
+  player.press("{past_the_cart}d")
   _ = player.watch_rival()
   expect_shown(player.press("u"), ["Tree 3/10", "Carrying: 3 points"])
   expect player.press("d   ").contains("Lane 2 of 5")
@@ -955,11 +926,7 @@ test "after a fall, the bottom line doesn't mention u" {
 test "at a steep lean, the whole cart and both baskets show" {
   (seed, keys, shown) = each(
     (u64(3), to_left(2) + to_left(1), ["Lean ←7", "╰─5─╯", "╰─0─╯"]),
-    (
-      u64(7),
-      "{to_right(3)}{to_left(2)}t{to_left(2)}{to_right(3)}{to_right(1)}",
-      ["Lean 8→", "╰─2─╯", "╰─3─╯"],
-    ),
+    (u64(7), "{past_the_cart}{to_right(3)}{to_right(1)}", ["Lean 8→", "╰─2─╯", "╰─3─╯"]),
   )
 
   var player = sit_down(seed)
