@@ -1,54 +1,39 @@
-// These tests look at the screen for lanes that are rigged, which only this module can set up.
 import random { Rng }
-import extra/term_ui as ui
-import extra/tui { Frame }
 import ./balance { Card }
 import ./lane { Attempt, Lane }
 import ./test_helpers/keystrokes { left, right }
-import ./test_helpers/onlooker { number_after, part }
+import ./test_helpers/onlooker { number_after }
+import ./test_helpers/player { Player, bottom_line, sit_down_to }
 import ./test_helpers/rigged { lane_of, tree_of }
-import ./view
 
-fn screen_after(keys: Str, deck: [Card]) -> Text {
-  screen_on(lane_of(List.filled(10, tree_of(red: 5)), deck), keys)
+// Only this module can build an App whose lanes don't come from its seed.
+pub fn on_lanes(lanes: [Lane], seed: u64 = 0, is_seed_given: Bool = false) -> App {
+  App { seed, is_seed_given, game: Game.new(lanes) }
 }
 
-fn screen_on(test_lane: Lane, keys: Str, is_seed_given: Bool = false) -> Text {
-  var app = App { seed: 0, is_seed_given, game: Game.new([test_lane]) }
-  var session = ui.Session.new((80, 24))
-  session.send_keys(keys)
-  session.render((edit provider) => with ui.View = edit provider { view.show(edit app) }).text()
-}
+fn heavy_lane(deck: [Card]) -> Lane { lane_of(List.filled(10, tree_of(red: 5)), deck) }
 
 test "the screen is the same however the cards that remain are ordered" (deck: [Card; 16]) {
   (keys, drawn) = each(("", 0), ("r", 1), ("r ", 1), ("r r", 2), ("r d", 1))
   var reordered = deck
   reordered[drawn..].reverse()
-  expect screen_after(keys, deck) == screen_after(keys, reordered)
+  var a = sit_down_to([heavy_lane(deck)]), b = sit_down_to([heavy_lane(reordered)])
+  expect a.press(keys) == b.press(keys)
 }
 
-type Sitting { app: App, session: ui.Session }
-
 // Sits down to two lanes, whose decks begin with `known` and are otherwise shuffled by the seed.
-fn sit_down(seed: u64, known: [Card], unknown: [Card]) -> Sitting {
+fn sit_down_knowing(seed: u64, known: [Card], unknown: [Card]) -> Player {
   var rng = random.new(seed)
   trees = List.filled(10, tree_of(red: 1))
   first = Lane.new("First Lane", trees, known + shuffled(edit rng, unknown))
   second = Lane.new("Second Lane", trees, shuffled(edit rng, known + unknown))
-  Sitting { app: App { seed, game: Game.new([first, second]) }, session: ui.Session.new((80, 24)) }
+  sit_down_to([first, second], seed)
 }
 
 fn shuffled(edit rng: Rng, cards: [Card]) -> List<Card> {
   var deck = copy cards
   rng.shuffle(edit deck)
   deck
-}
-
-// Returns the screen after these keys and then this much time.
-fn Sitting.look(edit self, keys: Str, wait: Duration) -> Frame {
-  @session.send_keys(keys)
-  @session.advance(wait)
-  @session.render((edit provider) => with ui.View = edit provider { view.show(edit @app) })
 }
 
 // The proof in view.stet is about one picture. This also covers what keys and timers do to it.
@@ -58,7 +43,8 @@ test "two shuffles look alike, in color and in motion, until a different card is
   var rng = random.new(seed)
   deck = shuffled(edit rng, [-5, -3, -2, -1, -1, -1, 0, 0, 0, 0, 1, 1, 1, 2, 3, 5])
   (known, unknown) = (deck[..seed % 11], deck[seed % 11..])
-  var a = sit_down(rng.next(), known, unknown), b = sit_down(rng.next(), known, unknown)
+  var a = sit_down_knowing(rng.next(), known, unknown)
+  var b = sit_down_knowing(rng.next(), known, unknown)
 
   // Rides on until the known cards run out, and then watches the rival up to the next lane.
   var script: List<Text> = ["", "?", "?"]
@@ -68,8 +54,8 @@ test "two shuffles look alike, in color and in motion, until a different card is
 
   script.append(["d", " "] + List.filled(22, "") + [" "])
   for keys in script {
-    (on_a, on_b) = (a.look(keys, 1s).runs(), b.look(keys, 1s).runs())
-    (in_a, in_b) = (a.app.game, b.app.game)
+    (on_a, on_b) = (a.look(keys, after: 1s).runs(), b.look(keys, after: 1s).runs())
+    (in_a, in_b) = (a.state.game, b.state.game)
     if in_a.you.ride.drawn != in_b.you.ride.drawn { return }
     if in_a.rival.ride.drawn != in_b.rival.ride.drawn { return }
     expect on_a == on_b and a.session.active_events() == b.session.active_events()
@@ -77,33 +63,32 @@ test "two shuffles look alike, in color and in motion, until a different card is
 }
 
 test "the heaviest load can be carried to the last tree, where no chance is shown" {
-  deck: List<Card> = [0, 5, 0, 5, 0, 5, 0, 5, 0, 5]
-  to_last_tree = "r{left} r{right} ".repeat(4) + "r{left} r{right}"
-  screen = screen_after(to_last_tree, deck)
+  var player = sit_down_to([heavy_lane([0, 5, 0, 5, 0, 5, 0, 5, 0, 5])])
+  screen = player.press("r{left} r{right} ".repeat(4) + "r{left} r{right}")
   expect screen.contains("Tree 10/10") and screen.contains("With this pick: 50 points")
   expect not screen.contains("Chance") and not screen.contains("FALL")
-  expect screen_after("{to_last_tree} r", deck).contains("The end of the lane!")
-  expect screen_after("{to_last_tree} rd", deck).contains("Stored: you 50")
+  expect player.press(" r").contains("The end of the lane!")
+  expect player.press("d").contains("Stored: you 50")
 }
 
 test "the longest warning fits on the screen" {
-  expect screen_after("r ", [-1; 16]).contains("Ride on   15 in 15 to spill the baskets")
+  var player = sit_down_to([heavy_lane([-1; 16])])
+  expect player.press("r ").contains("Ride on   15 in 15 to spill the baskets")
 }
 
 test "the longest lines about a tip fit on the screen" {
   tree = tree_of(golden: 5, cart: :left)
-  test_lane = lane_of([tree, tree], [-5; 16])
-  expect screen_on(test_lane, "r").contains("A tip would store 25 and leave 15 in 15")
-  expect screen_on(test_lane, "r ").contains("Tip       store 25 points, then 15 in 15")
-  expect screen_on(test_lane, "r tr").contains("Already stored by tipping: 25 points")
+  var player = sit_down_to([lane_of([tree, tree], [-5; 16])])
+  expect player.press("r").contains("A tip would store 25 and leave 15 in 15")
+  expect player.press(" ").contains("Tip       store 25 points, then 15 in 15")
+  expect player.press("tr").contains("Already stored by tipping: 25 points")
 }
 
 test "a fall at the last tree fits on the scoreboard, with all that was tipped before it" {
-  tree = tree_of(golden: 1, cart: :left)
-  test_lane =
-    Lane.new("Cider Cobbles", List.filled(10, tree), [0, 0, 0, 0, 0, 0, 0, 0, 5, 5, -5, -5])
-  expect screen_on(test_lane, "r t".repeat(9) + "r  ")
-    .contains("Cider Cobbles  45 fell ♣10  45 fell ♣10")
+  trees = List.filled(10, tree_of(golden: 1, cart: :left))
+  var player =
+    sit_down_to([Lane.new("Cider Cobbles", trees, [0, 0, 0, 0, 0, 0, 0, 0, 5, 5, -5, -5])])
+  expect player.press("r t".repeat(9) + "r  ").contains("Cider Cobbles  45 fell ♣10  45 fell ♣10")
 }
 
 const all_picks: List<Pick> = [
@@ -146,12 +131,13 @@ test "watched or skipped, the rival rides as it would alone, whatever the player
 
 test "u works on the last screen, unless a seed that's new to the player gives their next card" {
   (trees, is_seed_given, does_work) = each((2, false, false), (2, true, true), (1, false, true))
-  test_lane = lane_of(List.filled(trees, tree_of(red: 6)), [0, 0])
-  last = screen_on(test_lane, "r d  ", is_seed_given)
+  short_lane = lane_of(List.filled(trees, tree_of(red: 6)), [0, 0])
+  var player = sit_down_to([short_lane], is_seed_given: is_seed_given)
+  in_the_saddle = player.press("r ")
+  last = player.press("d  ")
   expect last.contains("Seed 0") and last.count("6 ♣1") == 2
   expect last.contains("n new game   u take back   ? rules   q quit") == does_work
-  expect screen_on(test_lane, "r d  u", is_seed_given)
-    == if does_work { screen_on(test_lane, "r ") } else { last }
+  expect player.press("u") == if does_work { in_the_saddle } else { last }
 }
 
 type FewTrees = Int where 1 <= it <= 3
@@ -163,23 +149,19 @@ test "after any ride, the bottom line offers u, or says why it's too late, unles
   wanted: FewTrees,
   is_seed_given: Bool,
 ) {
-  game = Game.new([lane_of(List.filled(trees, tree_of(red: 2)), deck)])
-  var sitting = Sitting {
-    app: App { seed: 0, is_seed_given, game },
-    session: ui.Session.new((80, 24)),
-  }
-
-  var screen = sitting.look("r", 0s).text()
+  short_lane = lane_of(List.filled(trees, tree_of(red: 2)), deck)
+  var player = sit_down_to([short_lane], is_seed_given: is_seed_given)
+  var screen = player.press("r")
   for _ in 1..min(wanted, trees) {
-    if not screen.contains("You fall") { screen = sitting.look(" r", 0s).text() }
+    if not screen.contains("You fall") { screen = player.press(" r") }
   }
 
   has_fallen = screen.contains("You fall")
-  if not has_fallen { screen = sitting.look(" d", 0s).text() }
+  if not has_fallen { screen = player.press(" d") }
   your_cards = number_after(screen, "remaining: ")
 
   // This watches the rival, a move at a time, and stays on the last screen.
-  for beat in 0..9 {
+  for move in 0..9 {
     about_u = if has_fallen {
       ""
     } else if number_after(screen, "remaining: ") < your_cards {
@@ -190,11 +172,11 @@ test "after any ride, the bottom line offers u, or says why it's too late, unles
       "u take back   "
     }
 
-    (_, after_first_hint) = part(screen, 23, 0, 80).cut_text("   ")
+    (_, after_first_hint) = bottom_line(screen).cut_text("   ")
     expect after_first_hint == "{about_u}? rules   q quit"
-    var tried = copy sitting
-    expect tried.look("u", 0s).text().contains("d dismount") == about_u.starts_with("u take back")
-    screen = sitting.look(if beat == 0 { " " } else { "" }, 1s).text()
+    var tried = copy player
+    expect tried.press("u").contains("d dismount") == about_u.starts_with("u take back")
+    screen = player.look(if move == 0 { " " } else { "" }, after: 1s).text()
   }
 
   expect screen.contains("Seed 0")

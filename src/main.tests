@@ -4,6 +4,7 @@ import system { FakeEnv, FakeLog, FakeStdin, FakeStdout }
 import unix { FakeTerminal }
 import extra/tui
 import ./test_helpers/keystrokes { quick_game, quick_lane, to_left, to_the_cart }
+import ./test_helpers/player { bottom_line }
 
 with Env = FakeEnv.new(),
   Log = FakeLog.new(),
@@ -230,9 +231,9 @@ test "when a drawn seed stops u, the bottom line says so, and the same seed give
   keys = quick_lane.repeat(4) + to_left(3).repeat(2) + "d  "
   for _ in 0..2 { Random.below.answer_next(7634375628074704233) }
   screen = screen_after(keys)
-  expect screen.lines()[23].trim() == "n new game   too late for u: seed shown   ? rules   q quit"
+  expect bottom_line(screen) == "n new game   too late for u: seed shown   ? rules   q quit"
   expect screen_after("{keys}u") == screen
 
   Env.arguments = ["--seed", "7634375628074704233"]
-  expect screen_after(keys).lines()[23].trim() == "n new game   u take back   ? rules   q quit"
+  expect bottom_line(screen_after(keys)) == "n new game   u take back   ? rules   q quit"
 }

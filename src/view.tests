@@ -7,18 +7,7 @@ import ./test_helpers/keystrokes {
   to_the_cart, up,
 }
 import ./test_helpers/onlooker { Onlooker, number_after, part }
-
-type Player { state: App, session: ui.Session }
-
-fn sit_down(seed: u64) -> Player {
-  Player { state: App.new(seed), session: ui.Session.new((80, 24)) }
-}
-
-// Returns the text on the screen after these keys are typed.
-fn Player.press(edit self, keys: Str) -> ignorable Text {
-  @session.send_keys(keys)
-  @session.render((edit provider) => with ui.View = edit provider { show(edit @state) }).text()
-}
+import ./test_helpers/player { Player, beat, bottom_line, expect_shown, sit_down }
 
 // In the game with seed 1, the first cards are 0, 3 and 1, and the first tree has three apples at
 // 3, two at -2 and one at -1.
@@ -122,11 +111,6 @@ fn Player.ride_lane(edit self, edit rng: Rng) -> Onlooker {
   onlooker
 }
 
-fn Player.next_beat(edit self) -> Text {
-  @session.advance(rival_pace)
-  @press("")
-}
-
 fn Player.watch_rival(edit self) -> Onlooker {
   var onlooker = Onlooker.new(@press(" "))
   loop {
@@ -141,12 +125,6 @@ fn Player.watch_rival(edit self) -> Onlooker {
     if onlooker.has_fallen { return onlooker }
     onlooker.see_pick(screen, @next_beat())
   }
-}
-
-// Waits until a scoreboard that the rival rode up to lets the player go on, and presses space.
-fn Player.leave_scoreboard(edit self) -> ignorable Text {
-  @session.advance(1s)
-  @press(" ")
 }
 
 // How the scoreboard has to put a ride.
@@ -185,24 +163,20 @@ test "an onlooker agrees with every chance, card and store of a whole game" (see
 test "the rival waits for space, and then rides at a pace that can be followed" {
   var player = sit_down(1)
   player.press("r1 d")
-  player.session.advance(1m)
-  expect player.press("").contains("You step down")
-    and player.state.game.rival.ride.drawn.is_empty()
+  expect player.wait(1m).contains("You step down") and player.state.game.rival.ride.drawn.is_empty()
   expect player.press(" ").contains("The rival sets off")
 
   // The cursor shows the pick that it goes on to make.
-  player.session.advance(rival_pace)
-  expect player.press("").contains("The rival reaches up")
+  expect player.next_beat().contains("The rival reaches up")
   shown = player.state.next_balance()
-  player.session.advance(rival_pace)
-  expect player.press("").contains("The rival has") and player.state.ride().balance == shown
+  expect player.next_beat().contains("The rival has") and player.state.ride().balance == shown
 }
 
 test "watching the rival and skipping its ride end the same way, whatever keys are tried" {
   var watcher = sit_down(1), skipper = sit_down(1)
   watcher.press("r1 d ")
   for _ in 0..30 {
-    watcher.session.advance(rival_pace)
+    watcher.session.advance(beat)
     watcher.press("3rtdn{right}")
   }
 
@@ -254,7 +228,7 @@ test "all through a game, a key changes it just if the bottom line offers that k
   while player.state.seed == seed {
     before = player.state
     (key, hint) = rng.choice(keys_and_hints) else panic("there are keys")
-    is_offered = part(screen, 23, 0, 80).contains(hint)
+    is_offered = bottom_line(screen).contains(hint)
     screen = player.press(key)
     expect (player.state != before) == is_offered
     expect player.state.seed == seed or before.game.results().size == 5
@@ -264,10 +238,7 @@ test "all through a game, a key changes it just if the bottom line offers that k
 test "the bicycle sways to its new lean, and then nothing is left running" {
   var player = sit_down(1)
   before = player.press("r ")
-  for _ in 0..30 {
-    player.session.advance(sway.tick)
-    player.press("")
-  }
+  for _ in 0..30 { player.wait(sway.tick) }
 
   expect player.press("") != before and player.state.sway.tilt < 0.0
   expect player.session.next_timeout() is none
@@ -294,7 +265,7 @@ test "the rival waits too, behind the rules or on a small terminal, and then rid
   (key, size) = each(("?", (80, 24)), ("", (79, 24)))
   player.session.resize(size)
   player.press(key)
-  for _ in 0..3 { _ = player.next_beat() }
+  for _ in 0..3 { player.next_beat() }
 
   player.session.resize((80, 24))
   expect player.press(key).contains("The rival sets off")
@@ -313,7 +284,7 @@ test "R rides on and D dismounts, but not when they only end another key's escap
   expect screen.contains("Tree 1/10") and screen.contains("card ←1")
   deciding = player.press("3{left} ")
   expect deciding.contains("Ride on   1 in 15 to spill the baskets")
-  expect part(deciding, 23, 0, 80) == "r ride on   d dismount   u take back   ? rules   q quit"
+  expect bottom_line(deciding) == "r ride on   d dismount   u take back   ? rules   q quit"
 
   // These are ←, F2, F3 and F4 as various terminals send them, some with Shift or Ctrl.
   other_key = each(left, "\x1bOD", "\x1b[1;5D", "\x1bOQ", "\x1bOR", "\x1b[1;2R", "\x1b[[D")
@@ -353,10 +324,6 @@ test "each tree ahead says whether it has a cart, and on which side" {
   expect carts_ahead(player.press(" d   ")) == ("no cart", "cart on right")
 }
 
-fn expect_shown(screen: Str, texts: List<Text>) {
-  for text in texts { expect screen.contains(text) }
-}
-
 fn Player.expect_no_tip(edit self) {
   (screen, before) = (@press(""), @state)
   expect not screen.contains("t tip") and not screen.contains("Tip ")
@@ -377,8 +344,7 @@ test "a tip is foretold before the pick and after it, and does just what was for
     "┃←4┃ ┃←3┃ │←2│",
     "Tip       store 2 points, then 0 in 14",
   ])
-  expect part(screen, 23, 0, 80)
-    == "r ride on   t tip   d dismount   u take back   ? rules   q quit"
+  expect bottom_line(screen) == "r ride on   t tip   d dismount   u take back   ? rules   q quit"
   expect player.press(" \r") == screen and player.press("?t?") == screen
 
   expect_shown(player.press(each("t", "T")), [
@@ -489,7 +455,7 @@ test "the rules explain carts, and their longest lines fit" {
   ])
 }
 
-fn offers_take_back(screen: Str) -> Bool { part(screen, 23, 0, 80).contains("u take back") }
+fn offers_take_back(screen: Str) -> Bool { bottom_line(screen).contains("u take back") }
 
 fn Player.expect_no_take_back(edit self) {
   (screen, before) = (@press(""), @state)
@@ -584,12 +550,11 @@ test "u stops the rival, puts the cursor back, and has the rival start again at 
   before = player.state
   player.press("d ")
   expect offers_take_back(player.next_beat()) and player.state.cursor != before.cursor
-  player.session.advance(rival_pace / 2)
+  player.session.advance(beat / 2)
   expect player.press("u") == saddle and player.state == before
 
   player.press("d ")
-  player.session.advance(rival_pace / 2)
-  expect player.press("").contains("The rival sets off")
+  expect player.wait(beat / 2).contains("The rival sets off")
 }
 
 test "u stops working when the rival shows the player's next card, watched or skipped" {
@@ -611,11 +576,6 @@ test "u waits behind the rules and on a small terminal" {
   expect player.press("") == before
 }
 
-// An empty key stands for waiting one of the rival's beats.
-fn Player.press_or_wait(edit self, key: Str) -> ignorable Text {
-  if key.is_empty() { @next_beat() } else { @press(key) }
-}
-
 // The sway is only for show, and goes by the time that has passed.
 fn without_sway(take state: App) -> App {
   state.sway = sway.Sway {}
@@ -629,7 +589,7 @@ test "a game full of slips ends just as one in which only the kept keys are type
   var kept = List<Text>(), before_moves = List<(App, Size)>(), unseen_cards = 16
   while not screen.contains("n new game") or rng.chance(0.8) {
     key = one_of(edit rng, fumbled_keys)
-    hints = part(screen, 23, 0, 80)
+    hints = bottom_line(screen)
     is_move = (key == " " and hints.contains("space pick"))
       or (key == "t" and hints.contains("t tip"))
       or (key == "d" and hints.contains("d dismount"))
@@ -665,8 +625,6 @@ test "the rules explain taking back" {
     == "Take back a pick, tip or dismount with u, until a new card or seed is shown."
 }
 
-fn bottom_line(screen: Str) -> Text { part(screen, 23, 0, 80) }
-
 const quit_question = "Quit this game?   y quit   any other key play on"
 
 test "in the middle of a game q asks, and only y then quits" {
@@ -696,8 +654,7 @@ test "the scoreboard's first second runs out behind the question" {
 test "the rival waits for the answer, and the space that puts the question away skips nothing" {
   var player = sit_down(7)
   player.press("{to_left(2)}d q")
-  player.session.advance(5s)
-  screen = player.press("")
+  screen = player.wait(5s)
   expect screen.contains("Tree 0/10") and bottom_line(screen) == quit_question
   expect_shown(player.press(" "), ["Tree 0/10", "space skip"])
   expect_shown(player.next_beat(), ["Tree 1/10", "The rival reaches up"])
@@ -852,14 +809,13 @@ test "a whole key acts after Esc, and what's typed after that counts" {
 test "a space that's meant to skip, and comes just too late, leaves the scoreboard up" {
   var player = sit_down(7)
   player.press("{past_the_cart}d ")
-  for _ in 0..3 { _ = player.next_beat() }
+  for _ in 0..3 { player.next_beat() }
   player.session.advance(100ms)
   screen = player.press(" ")
   expect part(screen, 5, 55, 67) == "5 ♣3" and part(screen, 5, 67, 80) == "0 fell ♣2"
   expect bottom_line(screen) == "u take back   ? rules   q quit"
 
-  player.session.advance(2s)
-  expect bottom_line(player.press("")) == "space next lane   u take back   ? rules   q quit"
+  expect bottom_line(player.wait(2s)) == "space next lane   u take back   ? rules   q quit"
   expect_shown(player.press("u"), ["Tree 3/10", "Stored: you 2,", "Carrying: 3 points"])
   expect_shown(player.press("d   "), ["Lane 2 of 5", "Stored: you 5,"])
 }
@@ -872,7 +828,7 @@ test "for just one second after a ride that ends by itself, space and Enter do n
 ) {
   var player = sit_down(seed), rng = random.stream(seed, 1)
   player.press(quick_lane.repeat(rng.below(4)) + "r d ")
-  while player.state.is_rival_riding() { _ = player.next_beat() }
+  while player.state.is_rival_riding() { player.next_beat() }
   scores = player.state.game
 
   // A look at the rules or at the question neither ends that second nor makes it longer.
@@ -880,13 +836,11 @@ test "for just one second after a ride that ends by itself, space and Enter do n
   player.press(away)
   player.session.advance(Duration.from_ms(late_by))
   player.press(back + one_of(edit rng, [" ", "\r", " \r "]))
-  player.session.advance(Duration.from_ms(999 - late_by))
-  screen = player.press("")
+  screen = player.wait(Duration.from_ms(999 - late_by))
   expect player.state.game == scores and screen.contains("the tree where the ride ended")
   expect not bottom_line(screen).contains("space")
 
-  player.session.advance(1ms)
-  expect bottom_line(player.press("")).starts_with("space next lane")
+  expect bottom_line(player.wait(1ms)).starts_with("space next lane")
     and player.state.game == scores
   player.press(one_of(edit rng, [" ", "\r"]))
   expect player.state.game.past.size == scores.past.size + 1
@@ -908,8 +862,7 @@ test "once the rival has shown the next card, the bottom line says that it's too
   }
 
   expect_shown(player.next_beat(), ["Tree 2/10", "The rival falls"])
-  player.session.advance(2s)
-  expect bottom_line(player.press(""))
+  expect bottom_line(player.wait(2s))
     == "space next lane   too late for u: next card shown   ? rules   q quit"
   player.expect_no_take_back()
   expect bottom_line(player.press(" ")) == "r ride on   ? rules   q quit"
@@ -931,10 +884,7 @@ test "at a steep lean, the whole cart and both baskets show" {
 
   var player = sit_down(seed)
   player.press(keys)
-  while player.session.next_timeout() is some(wait) {
-    player.session.advance(wait)
-    player.press("")
-  }
+  while player.session.next_timeout() is some(wait) { player.wait(wait) }
 
   expect_shown(player.press(""), ["╓────╖", "║cart║", "╚O══O╝", shown[0], shown[1], shown[2]])
 }
