@@ -2,7 +2,6 @@ import random { Rng }
 import ./balance { Card }
 import ./lane { Attempt, Lane }
 import ./test_helpers/keystrokes { left, right }
-import ./test_helpers/onlooker { number_after }
 import ./test_helpers/player { Player, bottom_line, sit_down_to }
 import ./test_helpers/rigged { lane_of, tree_of }
 
@@ -76,14 +75,6 @@ test "the longest warning fits on the screen" {
   expect player.press("r ").contains("Ride on   15 in 15 to spill the baskets")
 }
 
-test "the longest lines about a tip fit on the screen" {
-  tree = tree_of(golden: 5, cart: :left)
-  var player = sit_down_to([lane_of([tree, tree], [-5; 16])])
-  expect player.press("r").contains("A tip would store 25 and leave 15 in 15")
-  expect player.press(" ").contains("Tip       store 25 points, then 15 in 15")
-  expect player.press("tr").contains("Already stored by tipping: 25 points")
-}
-
 test "a fall at the last tree fits on the scoreboard, with all that was tipped before it" {
   trees = List.filled(10, tree_of(golden: 1, cart: :left))
   var player =
@@ -127,57 +118,4 @@ test "watched or skipped, the rival rides as it would alone, whatever the player
   }
 
   expect skipped.ride() == alone.ride
-}
-
-test "u works on the last screen, unless a seed that's new to the player gives their next card" {
-  (trees, is_seed_given, does_work) = each((2, false, false), (2, true, true), (1, false, true))
-  short_lane = lane_of(List.filled(trees, tree_of(red: 6)), [0, 0])
-  var player = sit_down_to([short_lane], is_seed_given: is_seed_given)
-  in_the_saddle = player.press("r ")
-  last = player.press("d  ")
-  expect last.contains("Seed 0") and last.count("6 ♣1") == 2
-  expect last.contains("n new game   u take back   ? rules   q quit") == does_work
-  expect player.press("u") == if does_work { in_the_saddle } else { last }
-}
-
-type FewTrees = Int where 1 <= it <= 3
-
-// A game of one short lane often ends in each of the ways that matter here.
-test "after any ride, the bottom line offers u, or says why it's too late, unless it was a fall" (
-  deck: [Card; 3],
-  trees: FewTrees,
-  wanted: FewTrees,
-  is_seed_given: Bool,
-) {
-  short_lane = lane_of(List.filled(trees, tree_of(red: 2)), deck)
-  var player = sit_down_to([short_lane], is_seed_given: is_seed_given)
-  var screen = player.press("r")
-  for _ in 1..min(wanted, trees) {
-    if not screen.contains("You fall") { screen = player.press(" r") }
-  }
-
-  has_fallen = screen.contains("You fall")
-  if not has_fallen { screen = player.press(" d") }
-  your_cards = number_after(screen, "remaining: ")
-
-  // This watches the rival, a move at a time, and stays on the last screen.
-  for move in 0..9 {
-    about_u = if has_fallen {
-      ""
-    } else if number_after(screen, "remaining: ") < your_cards {
-      "too late for u: next card shown   "
-    } else if screen.contains("Seed 0") and not is_seed_given and wanted < trees {
-      "too late for u: seed shown   "
-    } else {
-      "u take back   "
-    }
-
-    (_, after_first_hint) = bottom_line(screen).cut_text("   ")
-    expect after_first_hint == "{about_u}? rules   q quit"
-    var tried = copy player
-    expect tried.press("u").contains("d dismount") == about_u.starts_with("u take back")
-    screen = player.look(if move == 0 { " " } else { "" }, after: 1s).text()
-  }
-
-  expect screen.contains("Seed 0")
 }

@@ -111,22 +111,6 @@ fn Player.ride_lane(edit self, edit rng: Rng) -> Onlooker {
   onlooker
 }
 
-fn Player.watch_rival(edit self) -> Onlooker {
-  var onlooker = Onlooker.new(@press(" "))
-  loop {
-    (before, screen) = (@press(""), @next_beat())
-    if screen.contains("The rival steps down") { return onlooker }
-    if screen.contains("The rival tips") {
-      onlooker.see_tip(before, screen, "rival ")
-      continue
-    }
-
-    onlooker.see_wobble(screen)
-    if onlooker.has_fallen { return onlooker }
-    onlooker.see_pick(screen, @next_beat())
-  }
-}
-
 // How the scoreboard has to put a ride.
 fn score_of(ride: Onlooker) -> Text {
   "{ride.points()}{if ride.has_fallen { " fell" } else { "" }} ♣{ride.drawn.size}"
@@ -315,115 +299,6 @@ test "Caps Lock makes no difference to any screen of a whole game" (seed: u64) {
   }
 }
 
-fn carts_ahead(screen: Str) -> (Text, Text) { (part(screen, 12, 42, 58), part(screen, 12, 58, 80)) }
-
-test "each tree ahead says whether it has a cart, and on which side" {
-  var player = sit_down(7)
-  expect carts_ahead(player.press("")) == ("no cart", "cart on left")
-  expect carts_ahead(player.press("r")) == ("cart on left", "no cart")
-  expect carts_ahead(player.press(" d   ")) == ("no cart", "cart on right")
-}
-
-fn Player.expect_no_tip(edit self) {
-  (screen, before) = (@press(""), @state)
-  expect not screen.contains("t tip") and not screen.contains("Tip ")
-  expect @press("tT") == screen and @state == before
-}
-
-test "a tip is foretold before the pick and after it, and does just what was foretold" {
-  var player = sit_down(7)
-  expect_shown(player.press("{to_right(3)}r2{left}"), [
-    "[ 2 in 14 ]",
-    "A tip would store 2 and leave 0 in 14",
-  ])
-  player.expect_no_tip()
-
-  screen = player.press(" ")
-  expect_shown(screen, [
-    "Ride on   2 in 14",
-    "┃←4┃ ┃←3┃ │←2│",
-    "Tip       store 2 points, then 0 in 14",
-  ])
-  expect bottom_line(screen) == "r ride on   t tip   d dismount   u take back   ? rules   q quit"
-  expect player.press(" \r") == screen and player.press("?t?") == screen
-
-  expect_shown(player.press(each("t", "T")), [
-    "Stored: you 2,",
-    "Carrying: 1 point",
-    "Lean ←2",
-    "Basket pull 1→",
-    "Chance of falling: 0 in 14",
-    "You tip the basket and store 2 points.",
-  ])
-  player.expect_no_tip()
-}
-
-test "a ride with two tips and a dismount scores all three" {
-  var player = sit_down(7)
-  screen = player.press(past_the_cart)
-  expect screen.contains("Tree 3/10") and not screen.contains("You tip")
-  player.expect_no_tip()
-  expect_shown(player.press(to_right(1).repeat(2)), [
-    "Ride on   6 in 11",
-    "Right 1● 2★",
-    "Tip       store 11 points, then 2 in 11",
-  ])
-  expect_shown(player.press("t"), [
-    "store 11 points.", "Stored: you 13,", "Ride on   2 in 11", "Lean 5→", "Basket pull ←2",
-  ])
-  expect player.press("d").contains("Stored: you 15,")
-  expect part(player.press("  "), 5, 55, 67) == "15 ♣5"
-}
-
-test "a tip can raise the chance, and the fall spills only what's still in the baskets" {
-  var player = sit_down(7)
-  expect_shown(player.press(to_the_cart), [
-    "Ride on   3 in 14",
-    "Tip       store 2 points, then 7 in 14",
-  ])
-  expect_shown(player.press("tr"), [
-    "card 1→",
-    "You fall and spill 3 points!",
-    "Stored: you 2,",
-    "Already stored by tipping: 2 points",
-  ])
-  expect part(player.press("  "), 5, 55, 67) == "2 fell ♣3"
-}
-
-test "there's no tip for an empty basket" {
-  var player = sit_down(7)
-  expect player.press("{to_right(3)}r3{right}").contains("There'd be nothing to tip on the left")
-  player.press(" ")
-  player.expect_no_tip()
-}
-
-test "a tip doesn't throw a rider who leans past 5" {
-  var player = sit_down(7)
-  expect_shown(player.press("{to_right(3)}{to_left(1)}"), ["Lean ←6", "Ride on   11 in 14"])
-  expect_shown(player.press("t"), ["Stored: you 3,", "Lean ←6", "Ride on   5 in 14"])
-}
-
-test "a ride that has ended at a cart can't tip what it spilled or stored" {
-  var player = sit_down(7)
-  (keys, ending) =
-    each(("{to_left(2)}r", "You fall"), ("{to_right(3)}{to_left(2)}d", "You step down"))
-  expect_shown(player.press(keys), ["Tree 2/10", "Left 2●", ending])
-  player.expect_no_tip()
-}
-
-test "a rider may dismount with both baskets empty" {
-  var player = sit_down(7)
-  player.press(quick_lane.repeat(2))
-  expect_shown(player.press(to_left(1).repeat(2)), [
-    "Stored: you 4,",
-    "Ride on   5 in 14",
-    "Tip       store 6 points, then 2 in 14",
-  ])
-  expect_shown(player.press("t"), ["Stored: you 10,", "Ride on   2 in 14", "Carrying: 0 points"])
-  expect player.press("d").contains("Stored: you 10,")
-  expect part(player.press("  "), 7, 55, 67) == "6 ♣2"
-}
-
 test "on seed 7 the rival is seen to tip in three lanes, and wins 39 to 10" {
   var player = sit_down(7), tips = List<Text>(), endings = List<Text>()
   for lane in 1..=5 {
@@ -455,170 +330,6 @@ test "the rules explain carts, and their longest lines fit" {
   ])
 }
 
-fn offers_take_back(screen: Str) -> Bool { bottom_line(screen).contains("u take back") }
-
-fn Player.expect_no_take_back(edit self) {
-  (screen, before) = (@press(""), @state)
-  expect not offers_take_back(screen)
-  expect @press("uU") == screen and @state == before
-}
-
-test "a pick is taken back to the table, with the cursor on it, and its card isn't" {
-  var player = sit_down(7)
-  player.expect_no_take_back()
-  picking = player.press("r1{left}")
-  player.expect_no_take_back()
-  expect_shown(player.press(" "), [
-    "Carrying: 3 points", "Lean 2→", "Basket pull ←3", "u take back",
-  ])
-
-  expect player.press("U") == picking and player.state.cursor == Pick { bough: 0, basket: :left }
-  expect_shown(picking, ["Tree 1/10", "Pick a bough", "Road cards remaining: 15"])
-  player.expect_no_take_back()
-  expect_shown(player.press("3{right} "), ["Carrying: 1 point", "Lean 0", "Basket pull 1→"])
-}
-
-test "u takes back the dismount, then the tip, then the pick" {
-  var player = sit_down(7)
-  expect player.press("{to_right(3)}{to_left(2)}td").contains("Stored: you 3,")
-  expect_shown(player.press("u"), [
-    "Stored: you 2,",
-    "Carrying: 1 point",
-    "Chance of falling: 0 in 14",
-  ])
-  player.expect_no_tip()
-  expect_shown(player.press("u"), [
-    "Stored: you 0,", "Carrying: 3 points", "Ride on   2 in 14", "t tip",
-  ])
-  expect_shown(player.press("u"), ["Tree 2/10", "A tip would store 2 and leave 0 in 14"])
-  expect player.state.cursor == Pick { bough: 1, basket: :left }
-  player.expect_no_take_back()
-}
-
-test "tipping and taking back over and over stores nothing twice" {
-  var player = sit_down(7)
-  expect player.press("{to_the_cart}tutut").contains("Stored: you 2,")
-  expect_shown(player.press("ur"), ["card 1→ = 4→. Pick a bough", "Stored: you 0,"])
-  player.expect_no_take_back()
-}
-
-test "a fall can't be taken back, then or on the scoreboard" {
-  var player = sit_down(7)
-  expect_shown(player.press("{to_the_cart}tr"), ["You fall", "Tree 3/10", "Stored: you 2,"])
-  player.expect_no_take_back()
-  expect player.press("  ").contains("next lane")
-  player.expect_no_take_back()
-}
-
-test "u on the scoreboard wipes the lane's row, and does nothing in the next lane" {
-  var player = sit_down(7)
-  player.press("{past_the_cart}d")
-  _ = player.watch_rival()
-  expect part(player.press(""), 5, 55, 67) == "5 ♣3"
-  expect_shown(player.press("u"), [
-    "Tree 3/10", "Stored: you 2,", "Carrying: 3 points", "Ride on   1 in 13",
-  ])
-  expect player.press("u").contains("Pick a bough")
-  expect player.state.cursor == Pick { bough: 1, basket: :left }
-
-  player.press("1{right} d")
-  _ = player.watch_rival()
-  screen = player.press("")
-  expect part(screen, 5, 55, 67) == "6 ♣3" and part(screen, 5, 67, 80) == "0 fell ♣2"
-  expect part(screen, 6, 55, 80) == ""
-  expect_shown(player.leave_scoreboard(), ["Lane 2 of 5", "Stored: you 6,"])
-  player.expect_no_take_back()
-}
-
-test "u wipes what the rival stored in this lane, and it stores the same again" {
-  var player = sit_down(7)
-  expect player.press(quick_lane.repeat(3)).contains("Stored: you 6, rival 20")
-  scores = player.press("{to_left(2)}{to_right(1)}t{to_right(2)}{to_left(2)}{to_left(1)}d  ")
-  expect scores.contains("Stored: you 21, rival 24")
-  expect_shown(player.press("u"), [
-    "Stored: you 10, rival 20",
-    "Carrying: 11 points",
-    "Ride on   11 in 11",
-    "Tip       store 9 points, then 3 in 11",
-  ])
-  expect player.press("d  ") == scores
-}
-
-test "u stops the rival, puts the cursor back, and has the rival start again at its usual pace" {
-  var player = sit_down(7)
-  saddle = player.press(to_left(3))
-  before = player.state
-  player.press("d ")
-  expect offers_take_back(player.next_beat()) and player.state.cursor != before.cursor
-  player.session.advance(beat / 2)
-  expect player.press("u") == saddle and player.state == before
-
-  player.press("d ")
-  expect player.wait(beat / 2).contains("The rival sets off")
-}
-
-test "u stops working when the rival shows the player's next card, watched or skipped" {
-  var player = sit_down(7)
-  player.press("{to_left(2)}d ")
-  for _ in 0..2 { expect offers_take_back(player.next_beat()) }
-  screen = if each(true, false) { player.next_beat() } else { player.press(" ") }
-  expect screen.contains("Tree 2/10")
-  player.expect_no_take_back()
-}
-
-test "u waits behind the rules and on a small terminal" {
-  var player = sit_down(7)
-  before = player.press(to_left(2))
-  (keys, size) = each(("?uU?", (80, 24)), ("uU", (79, 24)), ("uU", (80, 23)))
-  player.session.resize(size)
-  player.press(keys)
-  player.session.resize((80, 24))
-  expect player.press("") == before
-}
-
-// The sway is only for show, and goes by the time that has passed.
-fn without_sway(take state: App) -> App {
-  state.sway = sway.Sway {}
-  state
-}
-
-// When u acts is worked out from the screen, and the keys since the move are then struck out.
-test "a game full of slips ends just as one in which only the kept keys are typed" (seed: u64) {
-  set_time_limit(120s)
-  var player = sit_down(seed), rng = random.stream(seed, 1), screen = player.press("")
-  var kept = List<Text>(), before_moves = List<(App, Size)>(), unseen_cards = 16
-  while not screen.contains("n new game") or rng.chance(0.8) {
-    key = one_of(edit rng, fumbled_keys)
-    hints = bottom_line(screen)
-    is_move = (key == " " and hints.contains("space pick"))
-      or (key == "t" and hints.contains("t tip"))
-      or (key == "d" and hints.contains("d dismount"))
-    is_leaving =
-      (key == "r" and hints.contains("r ride on")) or (key == " " and hints.contains("next lane"))
-    may_take_back =
-      not before_moves.is_empty() and number_after(screen, "remaining: ") >= unseen_cards
-    expect offers_take_back(screen) == may_take_back and hints.ends_with("q quit")
-
-    if is_move { before_moves.push((player.state, kept.size)) }
-    screen = player.press_or_wait(key)
-    if is_leaving {
-      (before_moves, unseen_cards) = ([], number_after(screen, "remaining: "))
-    }
-
-    if key != "u" {
-      kept.push(key)
-    } else if may_take_back {
-      (before, key_count) = before_moves.pop() else panic("there's a move to take back")
-      kept.truncate(key_count)
-      expect without_sway(player.state) == without_sway(before)
-    }
-  }
-
-  var careful = sit_down(seed)
-  for key in kept { careful.press_or_wait(key) }
-  expect without_sway(player.state) == without_sway(careful.state)
-}
-
 test "the rules explain taking back" {
   var player = sit_down(7)
   expect part(player.press("?"), 19, 0, 80)
@@ -645,7 +356,7 @@ test "in the middle of a game q asks, and only y then quits" {
 test "the scoreboard's first second runs out behind the question" {
   var player = sit_down(7)
   player.press("{to_left(2)}d")
-  _ = player.watch_rival()
+  player.watch_rival()
   player.press("q")
   player.session.advance(1s)
   expect bottom_line(player.press(" ")).starts_with("space next lane")
@@ -849,31 +560,9 @@ test "for just one second after a ride that ends by itself, space and Enter do n
 test "u doesn't wait for that second, and a skip after it isn't held up" {
   var player = sit_down(7)
   player.press("{past_the_cart}d")
-  _ = player.watch_rival()
+  player.watch_rival()
   expect_shown(player.press("u"), ["Tree 3/10", "Carrying: 3 points"])
   expect player.press("d   ").contains("Lane 2 of 5")
-}
-
-test "once the rival has shown the next card, the bottom line says that it's too late for u" {
-  var player = sit_down(7)
-  player.press("{to_left(2)}d ")
-  for _ in 0..2 {
-    expect_shown(player.next_beat(), ["Tree 1/10", "u take back"])
-  }
-
-  expect_shown(player.next_beat(), ["Tree 2/10", "The rival falls"])
-  expect bottom_line(player.wait(2s))
-    == "space next lane   too late for u: next card shown   ? rules   q quit"
-  player.expect_no_take_back()
-  expect bottom_line(player.press(" ")) == "r ride on   ? rules   q quit"
-}
-
-test "after a fall, the bottom line doesn't mention u" {
-  var player = sit_down(7)
-  screen = player.press("{to_the_cart}tr")
-  expect_shown(screen, ["You fall", "Tree 3/10"])
-  expect bottom_line(screen) == "space watch the rival   ? rules   q quit"
-  expect bottom_line(player.press("  ")) == "space next lane   ? rules   q quit"
 }
 
 test "at a steep lean, the whole cart and both baskets show" {

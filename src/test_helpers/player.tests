@@ -4,7 +4,7 @@ import extra/tui { Frame }
 import ../app { App }
 import ../lane { Lane }
 import ../view
-import ./onlooker { part }
+import ./onlooker { Onlooker, part }
 
 // How long the rival takes over each move.
 pub const beat = 800ms
@@ -39,8 +39,31 @@ pub fn Player.press_or_wait(edit self, key: Str) -> ignorable Text {
   if key.is_empty() { @next_beat() } else { @press(key) }
 }
 
+// Starts the rival, and has an onlooker check each of its moves until its ride ends.
+pub fn Player.watch_rival(edit self) -> ignorable Onlooker {
+  var onlooker = Onlooker.new(@press(" "))
+  loop {
+    (before, screen) = (@press(""), @next_beat())
+    if screen.contains("The rival steps down") { return onlooker }
+    if screen.contains("The rival tips") {
+      onlooker.see_tip(before, screen, "rival ")
+      continue
+    }
+
+    onlooker.see_wobble(screen)
+    if onlooker.has_fallen { return onlooker }
+    onlooker.see_pick(screen, @next_beat())
+  }
+}
+
 // Waits until a scoreboard that the rival rode up to lets the player go on, and presses space.
 pub fn Player.leave_scoreboard(edit self) -> ignorable Text { @look(" ", after: 1s).text() }
+
+pub fn Player.expect_no_tip(edit self) {
+  (screen, before) = (@press(""), @state)
+  expect not screen.contains("t tip") and not screen.contains("Tip ")
+  expect @press("tT") == screen and @state == before
+}
 
 pub fn bottom_line(screen: Str) -> Text { part(screen, 23, 0, 80) }
 
