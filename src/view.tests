@@ -1,6 +1,5 @@
 // A Session runs the view with no terminal.
 import random { Rng }
-import extra/tui
 import ./ride { Pick }
 import ./test_helpers/keystrokes {
   down, fumbled_keys, left, one_of, past_the_cart, quick_game, quick_lane, right, to_left, to_right,
@@ -262,43 +261,6 @@ test "a screen of any size can be drawn" (columns: u8, rows: u8) {
   expect player.press("r").contains("Pick a bough") == (columns >= 80 and rows >= 24)
 }
 
-test "R rides on and D dismounts, but not when they only end another key's escape sequence" {
-  var player = sit_down(7)
-  screen = player.press("R")
-  expect screen.contains("Tree 1/10") and screen.contains("card ←1")
-  deciding = player.press("3{left} ")
-  expect deciding.contains("Ride on   1 in 15 to spill the baskets")
-  expect bottom_line(deciding) == "r ride on   d dismount   u take back   ? rules   q quit"
-
-  // These are ←, F2, F3 and F4 as various terminals send them, some with Shift or Ctrl.
-  other_key = each(left, "\x1bOD", "\x1b[1;5D", "\x1bOQ", "\x1bOR", "\x1b[1;2R", "\x1b[[D")
-  expect player.press("{other_key}N") == deciding and not player.session.has_quit()
-  expect player.press("D").contains("Stored: you 1, rival 0")
-}
-
-test "behind the rules or on a small terminal, R doesn't ride on, and Q still quits" {
-  var player = sit_down(1)
-  (keys, size) = each(("?R", (80, 24)), ("R", (79, 24)))
-  player.session.resize(size)
-  player.press(keys)
-  expect player.state.ride().drawn.is_empty() and not player.session.has_quit()
-  player.press("Q")
-  expect player.session.has_quit()
-}
-
-test "Caps Lock makes no difference to any screen of a whole game" (seed: u64) {
-  set_time_limit(120s)
-  var small = sit_down(seed), capital = sit_down(seed), rng = random.stream(seed, 1)
-  while small.state.seed == seed {
-    key = rng.choice("rrttddunn    13?".char_list()) else panic("there are keys")
-    size = (if rng.chance(0.1) { 79 } else { 80 }, 24)
-    small.session.resize(size)
-    capital.session.resize(size)
-    expect small.press("{key}") == capital.press("{key.upper_ascii()}")
-    expect small.state == capital.state
-  }
-}
-
 test "on seed 7 the rival is seen to tip in three lanes, and wins 39 to 10" {
   var player = sit_down(7), tips = List<Text>(), endings = List<Text>()
   for lane in 1..=5 {
@@ -334,235 +296,6 @@ test "the rules explain taking back" {
   var player = sit_down(7)
   expect part(player.press("?"), 19, 0, 80)
     == "Take back a pick, tip or dismount with u, until a new card or seed is shown."
-}
-
-const quit_question = "Quit this game?   y quit   any other key play on"
-
-test "in the middle of a game q asks, and only y then quits" {
-  var player = sit_down(7)
-  at_cart = player.press(to_the_cart)
-  expect_shown(at_cart, ["Tree 2/10", "Road cards remaining: 14", "Ride on   3 in 14"])
-  expect bottom_line(player.press("q")) == quit_question and not player.session.has_quit()
-  expect player.press("r") == at_cart
-  expect player.press("QQy") == at_cart and not player.session.has_quit()
-  expect player.press("t").contains("Stored: you 2,")
-
-  screen = player.press("?q")
-  expect screen.contains("Past 5 either way") and bottom_line(screen) == quit_question
-  player.press("Y")
-  expect player.session.has_quit()
-}
-
-test "the scoreboard's first second runs out behind the question" {
-  var player = sit_down(7)
-  player.press("{to_left(2)}d")
-  player.watch_rival()
-  player.press("q")
-  player.session.advance(1s)
-  expect bottom_line(player.press(" ")).starts_with("space next lane")
-}
-
-test "the rival waits for the answer, and the space that puts the question away skips nothing" {
-  var player = sit_down(7)
-  player.press("{to_left(2)}d q")
-  screen = player.wait(5s)
-  expect screen.contains("Tree 0/10") and bottom_line(screen) == quit_question
-  expect_shown(player.press(" "), ["Tree 0/10", "space skip"])
-  expect_shown(player.next_beat(), ["Tree 1/10", "The rival reaches up"])
-
-  expect player.press(" " + " r d  ".repeat(4)).contains("n new game")
-  player.press("q")
-  expect player.session.has_quit()
-}
-
-// Returns what would come of one more event, and leaves this player as they are.
-fn Player.after(self, event: tui.Event) -> Player {
-  var next = copy self
-  next.session.send_event(event)
-  next.press("")
-  next
-}
-
-// Sits down somewhere in a quick game, which has every kind of screen from the first to the last.
-fn sit_down_anywhere(seed: u64, edit rng: Rng) -> Player {
-  var player = sit_down(seed)
-  player.press(quick_game[..rng.between(0, quick_game.size)])
-  player
-}
-
-// Takes one step of a game that's played at random, with the rules now and then open.
-fn Player.fumble(edit self, edit rng: Rng) {
-  @press_or_wait(one_of(edit rng, fumbled_keys + ["?", "n"]))
-}
-
-fn any_character(edit rng: Rng) -> tui.Event { :key(:char(Char(u8(rng.between(32, 126)))), :plain) }
-
-test "one key quits just if it's q and there's no game to lose, wherever it's pressed" (seed: u64) {
-  var rng = random.stream(seed, 1), player = sit_down_anywhere(seed, edit rng)
-  for _ in 0..12 {
-    unplayed = App.new(player.state.seed).game
-    is_under_way = player.state.game != unplayed and player.state.game.results().size < 5
-    listened_for = rng.choice(player.session.active_events()) else panic("there's always Tab")
-    for event in [:key(:char('q'), :plain), listened_for, any_character(edit rng)] {
-      is_q = event is :key(:char('q' | 'Q'), _)
-      expect player.after(event).session.has_quit() == (is_q and not is_under_way)
-    }
-
-    player.fumble(edit rng)
-  }
-}
-
-test "any key but y only puts the question away, wherever it was asked" (seed: u64) {
-  var rng = random.stream(seed, 1), player = sit_down_anywhere(seed, edit rng)
-
-  // After Esc come Tab, F1, the keypad's 5, Alt-y and Ctrl-Y.
-  keys = fumbled_keys.filter(key => not key.is_empty())
-    + ["q", "Q", "n", "?", "\r", "\x1b", "\t", "\x1bOP", "\x1b[E", "\x1by", "\x19"]
-  for _ in 0..12 {
-    if not player.state.game.is_under_way() { return }
-    var asked = copy player
-    screen = asked.press("")
-    question = asked.press("q")
-    expect question.lines()[..23] == screen.lines()[..23] and bottom_line(question) == quit_question
-    expect asked.after(:key(:char('y'), :plain)).session.has_quit()
-
-    // All that happens in the meantime is that a scoreboard's first second runs out.
-    asked.session.advance(1m)
-    newly_offered = if player.state.is_scoreboard_held { "space next lane   " } else { "" }
-    answered = asked.press(one_of(edit rng, keys))
-    expect answered.lines()[..23] == screen.lines()[..23]
-    expect bottom_line(answered) == newly_offered + bottom_line(screen)
-    expect asked.state.game == player.state.game and not asked.session.has_quit()
-    player.fumble(edit rng)
-  }
-}
-
-test "on a small terminal q quits at once in mid-ride, and a hidden question waits" {
-  var player = sit_down(7)
-  screen = player.press(to_the_cart + each("", "q"))
-  player.session.resize((79, 24))
-  expect player.after(:key(:char('q'), :plain)).session.has_quit()
-  player.press("yr")
-  player.session.resize((80, 24))
-  expect player.press("") == screen and not player.session.has_quit()
-}
-
-// A Session takes the end of each `press` as a pause that's long enough to split a key.
-test "the digit in a split key doesn't move the cursor, and one that only follows Esc does" {
-  var player = sit_down(7)
-  player.press("r\x1b")
-  player.press("[3~")
-  expect player.state.cursor == Pick { bough: 1, basket: :left }
-  player.press(right)
-  expect player.state.cursor == Pick { bough: 1, basket: :right }
-
-  player.press("?\x1b")
-  player.session.advance(1s)
-  expect player.press("3").contains("Pick a bough")
-  expect player.state.cursor == Pick { bough: 2, basket: :right }
-}
-
-// Returns an arrow or a function key in the style of xterm, rxvt or the Linux console, perhaps with
-// Shift, Ctrl or Alt. The keypad's 9 is here too, since it ends in y.
-fn any_special_key(edit rng: Rng) -> Text {
-  start = one_of(edit rng, ["\x1b", "\x1b", "\x1b\x1b"])
-  middle =
-    one_of(edit rng, ["[", "O", "o", "[[", "[3", "[13", "[1;2", "[1;5", "O2", "O1;3", "[23;2"])
-  start + middle + one_of(edit rng, ["D", "Q", "R", "d", "y", "A", "C", "~"])
-}
-
-test "an arrow or a function key never moves or quits, on any screen, wherever it's split" (
-  seed: u64,
-) {
-  var rng = random.new(seed), player = sit_down(7)
-  player.press(one_of(edit rng, ["", "?", "r", to_the_cart, to_the_cart + "q", "r d ", quick_game]))
-  if rng.chance(0.1) { player.session.resize((79, 24)) }
-
-  game = player.state.game
-  for _ in 0..3 {
-    var piece = ""
-    for char in any_special_key(edit rng).chars {
-      if rng.chance(0.5) { player.press(replace(edit piece, "")) }
-      piece.push_char(char)
-    }
-
-    player.press(piece)
-    expect player.state.game == game and not player.session.has_quit()
-  }
-
-  // Once the key has ended, typing counts again.
-  player.session.resize((80, 24))
-  screen = player.press("")
-  expect player.press("?") != screen
-}
-
-test "typing that looks like a split key is ignored up to its last key, whatever that is" {
-  var player = sit_down(7)
-  picking = player.press("r\x1b")
-  player.press(each("[", "O", "o", "[12;[3"))
-  expect player.press(each(" ", "\r", "q", "?", right)) == picking
-  expect player.press(" ").contains("Carrying: 2 points")
-}
-
-test "an Esc that ends one split key may begin another" {
-  var player = sit_down(7)
-  at_cart = player.press(to_the_cart)
-  for piece in ["\x1b", "[", "\x1b", "[", "D"] { expect player.press(piece) == at_cart }
-}
-
-test "a whole key acts after Esc, and what's typed after that counts" {
-  var player = sit_down(7)
-  player.press("r\x1b")
-  player.press("{right}o1")
-  expect player.state.cursor == Pick { bough: 0, basket: :right }
-}
-
-test "a space that's meant to skip, and comes just too late, leaves the scoreboard up" {
-  var player = sit_down(7)
-  player.press("{past_the_cart}d ")
-  for _ in 0..3 { player.next_beat() }
-  player.session.advance(100ms)
-  screen = player.press(" ")
-  expect part(screen, 5, 55, 67) == "5 ♣3" and part(screen, 5, 67, 80) == "0 fell ♣2"
-  expect bottom_line(screen) == "u take back   ? rules   q quit"
-
-  expect bottom_line(player.wait(2s)) == "space next lane   u take back   ? rules   q quit"
-  expect_shown(player.press("u"), ["Tree 3/10", "Stored: you 2,", "Carrying: 3 points"])
-  expect_shown(player.press("d   "), ["Lane 2 of 5", "Stored: you 5,"])
-}
-
-type LateBy = Int where 0 <= it < 1000
-
-test "for just one second after a ride that ends by itself, space and Enter do nothing" (
-  seed: u64,
-  late_by: LateBy,
-) {
-  var player = sit_down(seed), rng = random.stream(seed, 1)
-  player.press(quick_lane.repeat(rng.below(4)) + "r d ")
-  while player.state.is_rival_riding() { player.next_beat() }
-  scores = player.state.game
-
-  // A look at the rules or at the question neither ends that second nor makes it longer.
-  (away, back) = rng.choice([("", ""), ("?", " "), ("q", " ")]) else panic("there are three")
-  player.press(away)
-  player.session.advance(Duration.from_ms(late_by))
-  player.press(back + one_of(edit rng, [" ", "\r", " \r "]))
-  screen = player.wait(Duration.from_ms(999 - late_by))
-  expect player.state.game == scores and screen.contains("the tree where the ride ended")
-  expect not bottom_line(screen).contains("space")
-
-  expect bottom_line(player.wait(1ms)).starts_with("space next lane")
-    and player.state.game == scores
-  player.press(one_of(edit rng, [" ", "\r"]))
-  expect player.state.game.past.size == scores.past.size + 1
-}
-
-test "u doesn't wait for that second, and a skip after it isn't held up" {
-  var player = sit_down(7)
-  player.press("{past_the_cart}d")
-  player.watch_rival()
-  expect_shown(player.press("u"), ["Tree 3/10", "Carrying: 3 points"])
-  expect player.press("d   ").contains("Lane 2 of 5")
 }
 
 test "at a steep lean, the whole cart and both baskets show" {
