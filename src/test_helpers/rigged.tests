@@ -9,3 +9,6 @@ pub fn tree_of(reach: Reach = 0, red: Size = 0, golden: Size = 0, cart: Side? = 
 }
 
 pub fn lane_of(trees: [Tree], deck: [Card]) -> Lane { Lane.new("Test Lane", trees, deck) }
+
+// Ten trees, whose every bough has as many apples as any in the orchard.
+pub fn heavy_lane(deck: [Card]) -> Lane { lane_of(List.filled(10, tree_of(red: 5)), deck) }
