@@ -1,7 +1,8 @@
 // The keys that pick, ride on and dismount, and when each of them acts.
 import random
 import ../ride { Pick }
-import ../test_helpers/keystrokes { down, left, right, up }
+import ../test_helpers/keystrokes { down, left, right, to_right, up }
+import ../test_helpers/onlooker { part }
 import ../test_helpers/player { bottom_line, sit_down }
 
 test "the arrows and digits move the cursor, which stops at the edges" {
@@ -66,4 +67,11 @@ test "no key but u takes anything out of the store, until a new game" (
       or (sent is :key(:char('u' | 'U'), _) and player.state.game.past == before.game.past)
       or player.state.game.your_store() >= before.game.your_store()
   }
+}
+
+test "the cursor stays where it was from tree to tree, and starts each lane on 2 left" {
+  var player = sit_down(7)
+  expect part(player.press("{to_right(3)}r"), 6, 67, 80).starts_with("[")
+  screen = player.press(" d   r")
+  expect screen.contains("Lane 2 of 5") and part(screen, 5, 55, 66).starts_with("[")
 }

@@ -106,3 +106,15 @@ test "any key but y only puts the question away, wherever it was asked" (seed: u
     player.fumble(edit rng)
   }
 }
+
+fn pasted(text: Str) -> Text { "\x1b[200~{text}\x1b[201~" }
+
+test "a paste makes no move, and a pasted y only puts the question away" {
+  var player = sit_down(7)
+  at_cart = player.press(to_the_cart)
+  before = player.state
+  expect player.press(pasted("tdq")) == at_cart and player.state == before
+  expect bottom_line(player.press("q")) == quit_question
+  expect player.press(pasted("y")) == at_cart and player.state == before
+  expect not player.session.has_quit()
+}

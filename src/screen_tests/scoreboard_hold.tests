@@ -60,3 +60,10 @@ test "for just one second after a ride that ends by itself, space and Enter do n
   player.press(one_of(edit rng, [" ", "\r"]))
   expect player.state.game.past.size == scores.past.size + 1
 }
+
+test "n doesn't wait after the rival's last ride" {
+  var player = sit_down(7)
+  player.press(quick_lane.repeat(4) + "{to_left(2)}d")
+  player.watch_rival()
+  expect_shown(player.look("n", after: 100ms).text(), ["Lane 1 of 5", "Stored: you 0, rival 0"])
+}

@@ -7,7 +7,6 @@ test "the bicycle sways to its new lean, and then nothing is left running" {
   var player = sit_down(1)
   before = player.press("r ")
   for _ in 0..30 { player.wait(sway.tick) }
-
   expect player.press("") != before and player.state.sway.tilt < 0.0
   expect player.session.next_timeout() is none
 }
@@ -20,7 +19,5 @@ test "at a steep lean, the whole cart and both baskets show" {
 
   var player = sit_down(seed)
   player.press(keys)
-  while player.session.next_timeout() is some(wait) { player.wait(wait) }
-
-  expect_shown(player.press(""), ["╓────╖", "║cart║", "╚O══O╝", shown[0], shown[1], shown[2]])
+  expect_shown(player.settle(), ["╓────╖", "║cart║", "╚O══O╝", shown[0], shown[1], shown[2]])
 }

@@ -34,6 +34,12 @@ pub fn Player.wait(edit self, time: Duration) -> ignorable Text { @look(after: t
 
 pub fn Player.next_beat(edit self) -> ignorable Text { @wait(beat) }
 
+// Waits until no timer is left, and so until the bicycle is still.
+pub fn Player.settle(edit self) -> ignorable Text {
+  while @session.next_timeout() is some(time) { @wait(time) }
+  @press("")
+}
+
 // An empty key stands for waiting one of the rival's beats.
 pub fn Player.press_or_wait(edit self, key: Str) -> ignorable Text {
   if key.is_empty() { @next_beat() } else { @press(key) }
