@@ -43,15 +43,17 @@ pub type App {
   }
   // Once a seed that the player didn't choose has been shown, they never face another of its cards.
   claim every method except [start_another_game] {
-    if not @is_seed_given and is_past_last_card(old @game) { is_past_last_card(@game) }
+    if not @is_seed_given and faces_no_more_cards(old @game) { faces_no_more_cards(@game) }
   }
 
-spec fn is_past_last_card(game: Game) -> Bool {
+// The player has no card ahead of them: either the game is over, perhaps with cards still face
+// down, or they've reached the last tree of the last lane, where a move may yet be taken back.
+spec fn faces_no_more_cards(game: Game) -> Bool {
   claim if result { not game.you.ride.may_draw_again() }
 
   ride = game.you.ride
   game.turn() is :game_over
-    or (game.past.size + 1 == game.lane_names.size and ride.drawn.size == ride.tree_count())
+    or (game.past.size + 1 == game.lane_names.size and not ride.has_tree_to_go())
 }
 
 // Nobody has moved yet, and the lanes come from the seed alone.
@@ -73,7 +75,7 @@ pub fn App.new(given_seed: u64?) -> App {
 // The seed gives away every deck, so it's only shown once the game is over.
 pub fn App.shown_seed(self) -> u64? {
   claim (result is not none) == (@game.results().size == @game.lane_names.size)
-  claim if result is some(shown) { shown == @seed and is_past_last_card(@game) }
+  claim if result is some(shown) { shown == @seed and faces_no_more_cards(@game) }
 
   if @game.turn() is :game_over { @seed } else { none }
 }
@@ -107,7 +109,7 @@ pub fn App.play(edit self, move: Move) {
 pub fn App.can_take_back(self) -> Bool {
   claim result
     == (@game.can_take_back()
-      and (@shown_seed() is none or @is_seed_given or @game.you.ride.trees_in_sight().is_empty()))
+      and (@shown_seed() is none or @is_seed_given or not @game.you.ride.has_tree_to_go()))
 
   @take_back_status() is :allowed
 }
@@ -119,9 +121,7 @@ pub fn App.take_back_status(self) -> TakeBack {
     == (@game.you.ride.has_picked_here()
       and not @game.rival.ride.drawn.is_prefix_of(@game.you.ride.drawn))
   claim if result is :seed_shown {
-    @shown_seed() is not none
-      and not @is_seed_given
-      and not @game.you.ride.trees_in_sight().is_empty()
+    @shown_seed() is not none and not @is_seed_given and @game.you.ride.has_tree_to_go()
   }
 
   if not @game.has_moved_here() { return :no_move }
@@ -131,8 +131,7 @@ pub fn App.take_back_status(self) -> TakeBack {
 
 // A seed that the player chose tells them nothing new, and no card follows the last tree.
 fn App.does_seed_show_next_card(self) -> Bool {
-  ride = @game.you.ride
-  @game.turn() is :game_over and not @is_seed_given and ride.drawn.size < ride.tree_count()
+  @game.turn() is :game_over and not @is_seed_given and @game.you.ride.has_tree_to_go()
 }
 
 pub fn App.take_back(edit self) {

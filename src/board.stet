@@ -40,7 +40,7 @@ table balance_title(stage: Stage) -> Str {
 
 fn draw_picks(edit frame: Frame, ride: Ride, cursor: Pick) {
   tree = ride.tree() else panic("a rider who's picking is under a tree")
-  if not ride.trees_in_sight().is_empty() {
+  if ride.has_tree_to_go() {
     frame.put(left_edge + 16, 2, "Chance of falling next", ink.faint)
   }
 
@@ -77,7 +77,7 @@ fn draw_pick(edit frame: Frame, ride: Ride, pick: Pick, cursor: Pick) {
   claim before words.fraction(shown) { ride.is_exact(shown, ride.balance_after(pick)) }
   claim if ride.may_draw_again() { words.fraction called }
 
-  is_last_tree = ride.trees_in_sight().is_empty()
+  is_last_tree = not ride.has_tree_to_go()
   chance = ride.balance_after(pick).chance_of_falling(ride.cards)
   label = (if is_last_tree { "here" } else { words.fraction(chance) }).pad_start(8)
   style = if is_last_tree or chance.falls == 0 { ink.safe } else { ink.plain }

@@ -29,7 +29,7 @@ pub fn draw(edit frame: Frame, ride: Ride, balance: Balance) {
     is_fatal == (ride.may_draw_again() and topples(balance, card))
   }
 
-  has_next_card = not ride.is_over() and not ride.trees_in_sight().is_empty()
+  has_next_card = not ride.is_over() and ride.has_tree_to_go()
   frame.put(1, top, "Road cards remaining: {ride.cards.size}", ink.plain)
   if has_next_card {
     chance = balance.chance_of_falling(ride.cards)

@@ -62,6 +62,13 @@ pub fn Ride.cart(self) -> Side? { @tree()?.cart }
 
 pub fn Ride.trees_in_sight(self) -> [Tree] { @trees[@drawn.size..].first_items(sight) }
 
+// Whether the lane goes on past the rider's tree. It may hold of a ride that's over.
+pub fn Ride.has_tree_to_go(self) -> Bool {
+  claim result == not @trees_in_sight().is_empty()
+
+  @drawn.size < @trees.size
+}
+
 pub fn Ride.is_over(self) -> Bool { @stage is :dismounted | :fallen }
 
 pub spec fn Ride.has_picked_here(self) -> Bool {
@@ -73,7 +80,7 @@ pub fn Ride.allows(self, move: Move) -> Bool {
   claim if @is_over() { not result }
 
   match move {
-    :ride_on => @stage is :deciding and @drawn.size < @trees.size
+    :ride_on => @stage is :deciding and @has_tree_to_go()
     :pick(_) => @stage is :picking
     :tip => @stage is :deciding and @balance.basket_to_tip(@cart()) is not none
     :dismount => @stage is :deciding and @drawn.size > 0
@@ -124,7 +131,8 @@ pub spec fn Ride.stored_by(self, move: Move) -> Int {
 
 pub fn Ride.chance_of_falling(self) -> Chance { @balance.chance_of_falling(@cards) }
 
-// The screen owes the rider a chance whenever this holds.
+// The screen owes the rider a chance whenever this holds. It's the check on the screen's use of
+// `has_tree_to_go`, so it doesn't call that.
 pub spec fn Ride.may_draw_again(self) -> Bool {
   @stage is :picking | :deciding and @drawn.size < @trees.size
 }
