@@ -106,40 +106,37 @@ pub fn App.play(edit self, move: Move) {
   @game.play(move)
 }
 
-pub fn App.can_take_back(self) -> Bool {
-  claim result
-    == (@game.can_take_back()
-      and (@shown_seed() is none or @is_seed_given or not @game.you.ride.has_tree_to_go()))
-
-  @take_back_status() is :allowed
-}
-
+// The whole rule for `u`. A move at this tree may be taken back, unless the screen has given away
+// the card that the player would then face.
 pub fn App.take_back_status(self) -> TakeBack {
-  // A move that can't be taken back always has a reason, and the reason is true.
-  claim (result is :no_move) == not @game.you.ride.has_picked_here()
-  claim (result is :next_card_shown)
-    == (@game.you.ride.has_picked_here()
-      and not @game.rival.ride.drawn.is_prefix_of(@game.you.ride.drawn))
-  claim if result is :seed_shown {
+  spec has_picked = @game.you.ride.has_picked_here()
+  spec is_rival_ahead = not @game.rival.ride.drawn.is_prefix_of(@game.you.ride.drawn)
+  spec is_told_by_seed =
     @shown_seed() is not none and not @is_seed_given and @game.you.ride.has_tree_to_go()
-  }
+  claim (result is :allowed) == (has_picked and not is_rival_ahead and not is_told_by_seed)
 
-  if not @game.has_moved_here() { return :no_move }
-  if @game.is_next_card_shown() { return :next_card_shown }
-  if @does_seed_show_next_card() { :seed_shown } else { :allowed }
-}
+  // A move that can't be taken back always has a reason, and the reason is true.
+  claim (result is :no_move) == not has_picked
+  claim (result is :next_card_shown) == (has_picked and is_rival_ahead)
+  claim if result is :seed_shown { is_told_by_seed }
 
-// A seed that the player chose tells them nothing new, and no card follows the last tree.
-fn App.does_seed_show_next_card(self) -> Bool {
-  @game.turn() is :game_over and not @is_seed_given and @game.you.ride.has_tree_to_go()
+  if @game.pick_made_here() is none { return :no_move }
+
+  // The riders share a shuffle, so a rival who has gone further has shown the player's next card.
+  yours = @game.you.ride
+  if @game.rival.ride.drawn.size > yours.drawn.size { return :next_card_shown }
+
+  // A seed that the player chose tells them nothing new, and no card follows the last tree.
+  is_new_seed_shown = @game.turn() is :game_over and not @is_seed_given
+  if is_new_seed_shown and yours.has_tree_to_go() { :seed_shown } else { :allowed }
 }
 
 pub fn App.take_back(edit self) {
-  require @can_take_back()
+  require @take_back_status() is :allowed
   claim @game.you == (old @game).before_last_move() and @game.past == old @game.past
 
   // The rival may have moved the cursor, and the next tree's pick starts from it.
-  @cursor = @game.pick_made_here() else panic("the first move at a tree is its pick")
+  @cursor = @game.pick_made_here() else panic("`u` is only allowed after a pick")
   if @is_rival_shown { (@is_rival_shown, @sway) = (false, Sway {}) }
   @game.take_back()
   @is_scoreboard_held = false

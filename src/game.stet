@@ -44,6 +44,8 @@ pub type Game {
 
 // These steps are all the moves that have been made since the last card, and they end at `end`.
 spec fn leads_to(steps: [Step], end: Attempt) -> Bool {
+  claim if result and not steps.is_empty() { steps[0].move is :pick(_) }
+
   last = steps.last() else return not end.ride.has_picked_here()
   if last.move is :ride_on or not last.before.ride.allows(last.move) { return false }
   if last.before.after(last.move) returns next {
@@ -129,29 +131,17 @@ pub fn Game.play(edit self, move: Move) {
 
 // Returns the pick that the player has made at their tree, if they have.
 pub fn Game.pick_made_here(self) -> Pick? {
+  claim (result is not none) == @you.ride.has_picked_here()
+
   if @steps_here.first()?.move is some(:pick(pick)) { pick } else { none }
-}
-
-pub fn Game.has_moved_here(self) -> Bool {
-  claim result == @you.ride.has_picked_here()
-
-  not @steps_here.is_empty()
-}
-
-// The riders share a shuffle, so a rival who has gone further has shown the player's next card.
-pub fn Game.is_next_card_shown(self) -> Bool { @rival.ride.drawn.size > @you.ride.drawn.size }
-
-pub fn Game.can_take_back(self) -> Bool {
-  claim result == (@you.ride.has_picked_here() and @rival.ride.drawn.is_prefix_of(@you.ride.drawn))
-
-  @has_moved_here() and not @is_next_card_shown()
 }
 
 pub spec fn Game.before_last_move(self) -> Attempt? { @steps_here.last()?.before }
 
 // Takes back the player's last move, and wipes the rival's ride in this lane.
+// `App.take_back_status` decides when the player may.
 pub fn Game.take_back(edit self) {
-  require @can_take_back()
+  proved require @you.ride.has_picked_here(), @rival.ride.drawn.is_prefix_of(@you.ride.drawn)
   claim @turn() is :yours and @past == old @past and @you.ride.drawn == old @you.ride.drawn
   claim @you == (old self).before_last_move()
   claim @rivals_store() == @past.sum(each => each.rival.stored)
@@ -180,10 +170,8 @@ pub fn counts_as_never_made(before: Game, move: Move, rivals_moves: Size) -> Boo
     if game.turn() is :rivals { game.move_rival() }
   }
 
-  if not game.can_take_back() {
-    return game.rival.ride.drawn.size > before.you.ride.drawn.size
-  }
-
+  // If the rival has drawn a card that the player hasn't, it's too late to take the move back.
+  if game.rival.ride.drawn.size > before.you.ride.drawn.size { return true }
   game.take_back()
   game == before
 }

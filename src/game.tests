@@ -1,10 +1,6 @@
-import ./balance { Card }
+import ./balance
 import ./orchard
-import ./test_helpers/rigged { lane_of, tree_of }
-
-const pick_right: Move = :pick(Pick { bough: 0, basket: :right })
-
-fn short_lane(deck: [Card]) -> Lane { lane_of(List.filled(2, tree_of(red: 3)), deck) }
+import ./test_helpers/rigged { pick_right, short_lane }
 
 fn Game.play_all(edit self, moves: [Move]) {
   for move in moves { @play(move) }
@@ -64,28 +60,5 @@ test "a dismount, a tip and a pick are taken back in turn, and the card before t
     expect game == before
   }
 
-  expect not game.can_take_back()
-}
-
-test "nothing can be taken back after a fall, or from the lane before" {
-  var game = Game.new([short_lane([5, 5]), short_lane([0, 5])])
-  game.play_all([:ride_on, pick_right, :ride_on])
-  expect game.you.ride.stage is :fallen and not game.can_take_back()
-
-  game = Game.new([short_lane([0, 0]), short_lane([0, 0])])
-  game.play_all([:ride_on, pick_right, :ride_on, pick_right, :dismount])
-  expect game.can_take_back()
-  game.next_lane()
-  expect not game.can_take_back()
-}
-
-test "a dismount stands once the rival has drawn a card that the player hasn't" {
-  var game = Game.new([short_lane([0, 0])])
-  for move in [Move.ride_on, pick_right, :dismount] { game.play(move) }
-  for _ in 0..3 {
-    expect game.can_take_back()
-    game.move_rival()
-  }
-
-  expect game.rival.ride.drawn.size == 2 and not game.can_take_back()
+  expect game.pick_made_here() is none
 }

@@ -81,7 +81,7 @@ fn handle_keys(edit state: App) {
   if state.can_play(:ride_on) and is_letter_pressed('r') { state.play(:ride_on) }
   if state.can_play(:tip) and is_letter_pressed('t') { state.play(:tip) }
   if state.can_play(:dismount) and is_letter_pressed('d') { state.play(:dismount) }
-  if state.can_take_back() and is_letter_pressed('u') { state.take_back() }
+  if state.take_back_status() is :allowed and is_letter_pressed('u') { state.take_back() }
   if state.can_go_on() and is_confirmed() { state.go_on() }
   if state.is_rival_riding() and ui.every("rival", rival_pace) { state.move_rival() }
   if state.game.turn() is :game_over and is_letter_pressed('n') { state.start_another_game() }
