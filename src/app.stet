@@ -12,6 +12,9 @@ const first_cursor = Pick { bough: 1, basket: :left }
 // Whether the player may take a move back, and if not, why.
 pub type TakeBack = allowed | no_move | next_card_shown | seed_shown
 
+// What space or Enter leads to, once the player's ride is over.
+pub type NextStep = watch_rival | skip_rival | next_lane
+
 pub type App {
   pub readonly seed: u64,
   // Whether the player chose the first game's seed, and so the whole run of games.
@@ -162,23 +165,34 @@ pub fn App.move_rival(edit self) {
 
 pub fn App.release_scoreboard(edit self) { @is_scoreboard_held = false }
 
-pub fn App.can_go_on(self) -> Bool {
-  @game.turn() is :rivals | :lane_over and not @is_scoreboard_held
+pub fn App.next_step(self) -> NextStep? {
+  match @game.turn() {
+    :rivals => if @is_rival_shown { :skip_rival } else { :watch_rival }
+    :lane_over => if @is_scoreboard_held { none } else { :next_lane }
+    :yours | :game_over => none
+  }
 }
 
-// Goes on from a finished ride: to the rival's ride, to the end of that, and to the next lane.
-pub fn App.go_on(edit self) {
-  require @can_go_on()
+pub fn App.watch_rival(edit self) {
+  require @next_step() == :watch_rival
+  claim @game == old @game
+
+  (@is_rival_shown, @sway) = (true, Sway {})
+}
+
+pub fn App.skip_rival(edit self) {
+  require @next_step() == :skip_rival
   claim @game.your_store() == (old @game).your_store()
 
-  if @game.turn() is :lane_over {
-    @game.next_lane()
-    (@cursor, @is_rival_shown, @sway) = (first_cursor, false, Sway {})
-  } else if @is_rival_shown {
-    while @game.turn() is :rivals { @game.move_rival() }
-  } else {
-    (@is_rival_shown, @sway) = (true, Sway {})
-  }
+  while @game.turn() is :rivals { @game.move_rival() }
+}
+
+pub fn App.next_lane(edit self) {
+  require @next_step() == :next_lane
+  claim @game.your_store() == (old @game).your_store()
+
+  @game.next_lane()
+  (@cursor, @is_rival_shown, @sway) = (first_cursor, false, Sway {})
 }
 
 pub fn App.start_another_game(edit self) {

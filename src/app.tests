@@ -32,9 +32,9 @@ test "watched or skipped, the rival rides as it would alone, whatever the player
   var watched = App.new(u64(each(0..30)))
   var alone = Attempt.new(watched.game.you.lane)
   watched.ride_far()
-  watched.go_on()
+  watched.watch_rival()
   var skipped = copy watched
-  skipped.go_on()
+  skipped.skip_rival()
   while not alone.ride.is_over() {
     alone.play(rival.choose(alone.ride))
     watched.move_rival()
@@ -59,7 +59,7 @@ test "nothing can be taken back after a fall, or from the lane before" {
   app.play_all([:ride_on, pick_right, :ride_on, pick_right, :dismount])
   expect app.take_back_status() is :allowed
   app.release_scoreboard()
-  app.go_on()
+  app.next_lane()
   expect app.game.past.size == 1 and app.take_back_status() is :no_move
 }
 

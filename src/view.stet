@@ -1,7 +1,7 @@
 // How the screen is put together, and what each key does.
 import extra/term_ui as ui
 import extra/tui { Frame }
-import ./app { App, TakeBack }
+import ./app { App, NextStep, TakeBack }
 import ./board
 import ./deck_strip
 import ./ink
@@ -82,7 +82,14 @@ fn handle_keys(edit state: App) {
   if state.can_play(:tip) and is_letter_pressed('t') { state.play(:tip) }
   if state.can_play(:dismount) and is_letter_pressed('d') { state.play(:dismount) }
   if state.take_back_status() is :allowed and is_letter_pressed('u') { state.take_back() }
-  if state.can_go_on() and is_confirmed() { state.go_on() }
+  if state.next_step() is some(step) and is_confirmed() {
+    match step {
+      :watch_rival => state.watch_rival()
+      :skip_rival => state.skip_rival()
+      :next_lane => state.next_lane()
+    }
+  }
+
   if state.is_rival_riding() and ui.every("rival", rival_pace) { state.move_rival() }
   if state.game.turn() is :game_over and is_letter_pressed('n') { state.start_another_game() }
 }
@@ -123,13 +130,8 @@ fn key_hints(state: App, take_back: TakeBack) -> List<(Text, Text)> {
   if state.can_play(:ride_on) { hints.push(("r", "ride on")) }
   if state.can_play(:tip) { hints.push(("t", "tip")) }
   if state.can_play(:dismount) { hints.push(("d", "dismount")) }
-  match state.game.turn() {
-    :yours => {}
-    :rivals => hints.push(("space", if state.is_rival_shown { "skip" } else { "watch the rival" }))
-    :lane_over => if state.can_go_on() { hints.push(("space", "next lane")) }
-    :game_over => hints.push(("n", "new game"))
-  }
-
+  if state.next_step() is some(step) { hints.push(("space", step_name(step))) }
+  if state.game.turn() is :game_over { hints.push(("n", "new game")) }
   match take_back {
     :allowed => hints.push(("u", "take back"))
     :no_move => {}
@@ -138,6 +140,12 @@ fn key_hints(state: App, take_back: TakeBack) -> List<(Text, Text)> {
   }
 
   hints + [("?", "rules"), ("q", "quit")]
+}
+
+table step_name(step: NextStep) -> Str {
+  :watch_rival => "watch the rival"
+  :skip_rival  => "skip"
+  :next_lane   => "next lane"
 }
 
 fn draw_centered(edit frame: Frame, inner: Frame) {
