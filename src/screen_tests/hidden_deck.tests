@@ -29,7 +29,7 @@ fn shuffled(edit rng: Rng, cards: [Card]) -> List<Card> {
   deck
 }
 
-// The proof in view.stet is about one picture. This also covers what keys and timers do to it.
+// The proof in screen.stet is about one picture. This also covers what keys and timers do to it.
 test "two shuffles look alike, in color and in motion, until a different card is drawn" (
   seed: u32,
 ) {

@@ -67,3 +67,14 @@ test "n doesn't wait after the rival's last ride" {
   player.watch_rival()
   expect_shown(player.look("n", after: 100ms).text(), ["Lane 1 of 5", "Stored: you 0, rival 0"])
 }
+
+test "the scoreboard's second runs out on a terminal that's too small, or has no room at all" {
+  var player = sit_down(7)
+  player.press("{to_left(2)}d")
+  player.watch_rival()
+  player.session.resize(each((79, 24), (0, 0)))
+  player.wait(999ms)
+  expect player.state.is_scoreboard_held
+  player.wait(1ms)
+  expect not player.state.is_scoreboard_held
+}
