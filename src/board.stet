@@ -10,21 +10,8 @@ const left_edge = 40
 pub fn draw(edit frame: Frame, ride: Ride, cursor: Pick, balance: Balance) {
   match ride.stage {
     :picking => draw_picks(edit frame, ride, cursor)
-    :deciding => {
-      draw_decision(edit frame, ride)
-      draw_tip_now(edit frame, ride)
-    }
-    :dismounted => frame.put(left_edge + 2, 4, "Safely down.", ink.safe)
-    :fallen => frame.put(left_edge + 2, 4, "Over you go! Your store is safe.", ink.danger)
-  }
-
-  if ride.is_over() and not ride.tips.is_empty() {
-    frame.put(
-      left_edge + 2,
-      5,
-      "Already stored by tipping: {words.points(ride.tipped())}",
-      ink.plain,
-    )
+    :deciding => draw_menu(edit frame, ride)
+    :dismounted | :fallen => draw_ending(edit frame, ride)
   }
 
   draw_trees_ahead(edit frame, ride)
@@ -89,7 +76,14 @@ fn draw_pick(edit frame: Frame, ride: Ride, pick: Pick, cursor: Pick) {
   }
 }
 
-fn draw_decision(edit frame: Frame, ride: Ride) {
+// Each of the menu's lines keeps its row, and is left out if that move isn't allowed.
+fn draw_menu(edit frame: Frame, ride: Ride) {
+  draw_ride_on(edit frame, 4, ride)
+  draw_dismount(edit frame, 5, ride)
+  draw_tip(edit frame, 6, ride)
+}
+
+fn draw_ride_on(edit frame: Frame, row: Int, ride: Ride) {
   claim before words.fraction(shown) { ride.is_exact(shown, ride.balance) }
 
   // Any risk at all is put as a fraction.
@@ -99,27 +93,42 @@ fn draw_decision(edit frame: Frame, ride: Ride) {
 
   if ride.allows(:ride_on) {
     chance = ride.chance_of_falling()
-    frame.put(left_edge, 4, "Ride on   ", ink.strong)
+    frame.put(left_edge, row, "Ride on   ", ink.strong)
     if chance.falls == 0 {
       frame.append("no risk of a fall", ink.safe)
     } else {
       frame.append("{words.fraction(chance)} to spill the baskets", ink.danger)
     }
   }
+}
 
+fn draw_dismount(edit frame: Frame, row: Int, ride: Ride) {
   if ride.allows(:dismount) {
-    frame.put(left_edge, 5, "Dismount  ", ink.strong)
+    frame.put(left_edge, row, "Dismount  ", ink.strong)
     frame.append("store {words.points(ride.balance.points())}", ink.plain)
   }
 }
 
-fn draw_tip_now(edit frame: Frame, ride: Ride) {
+fn draw_tip(edit frame: Frame, row: Int, ride: Ride) {
   claim before words.tip_now(shown) { ride.forecast_tip(ride.balance) == shown }
   claim if ride.allows(:tip) { words.tip_now called }
 
   if ride.forecast_tip(ride.balance) is some(forecast) {
-    frame.put(left_edge, 6, "Tip       ", ink.strong)
+    frame.put(left_edge, row, "Tip       ", ink.strong)
     frame.append(words.tip_now(forecast), ink.cart)
+  }
+}
+
+fn draw_ending(edit frame: Frame, ride: Ride) {
+  column = left_edge + 2
+  if ride.stage is :fallen {
+    frame.put(column, 4, "Over you go! Your store is safe.", ink.danger)
+  } else {
+    frame.put(column, 4, "Safely down.", ink.safe)
+  }
+
+  if not ride.tips.is_empty() {
+    frame.put(column, 5, "Already stored by tipping: {words.points(ride.tipped())}", ink.plain)
   }
 }
 
