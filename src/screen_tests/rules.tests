@@ -1,4 +1,5 @@
 // The page of rules.
+import ../ink
 import ../test_helpers/onlooker { part }
 import ../test_helpers/player { expect_shown, sit_down }
 
@@ -23,4 +24,21 @@ test "the rules explain taking back" {
   var player = sit_down(7)
   expect part(player.press("?"), 19, 0, 80)
     == "Take back a pick, tip or dismount with u, until a new card or seed is shown."
+}
+
+test "the topics and the apples stand out in their colors, and the asterisks don't show" {
+  var player = sit_down(7)
+  frame = player.look("?")
+  runs = frame.runs()[..23].flat_map(row => row)
+  expect runs.filter(run => run.style == ink.gold).map(run => run.text) == [
+    "APPLES FROM A HIGH WHEELER",
+    "Wobble",
+    "Pick",
+    "Ride on or dismount",
+    "Carts",
+    "Take back",
+    "★",
+  ]
+  expect runs.filter(run => run.style == ink.red_apple).map(run => run.text) == ["●"]
+  expect not frame.text().contains("*")
 }
