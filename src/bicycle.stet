@@ -11,6 +11,13 @@ const spokes = 10
 const arm_length = 15.0
 const wicker = Style { color: :yellow }
 
+// A basket's size in cells. It hangs by the middle of its upper row, which is called its rim.
+const basket_columns = 5
+const basket_rows = 2
+const columns_beside_rim = basket_columns / 2
+const apples_in_view = basket_columns - 2  // between its two sides
+const basket_bottom = "╰" + "─".repeat(apples_in_view) + "╯"
+
 // `foot` is where the big wheel meets the road, and `tilt` is in radians, clockwise.
 pub data Pose { foot: Point, tilt: F64 }
 
@@ -64,22 +71,24 @@ fn draw_basket(edit frame: Frame, hook: Point, drop: F64, fruit: Fruit, ledge: L
   strap.paint(edit frame, wicker)
 
   (column, row) = rim.cell()
-  golden = min(fruit.golden, 3)
-  red = min(fruit.red, 3 - golden)
-  frame.put(column - 2, row, "┌", wicker)
+  (first_column, last_row) = (column - columns_beside_rim, row + basket_rows - 1)
+  golden = min(fruit.golden, apples_in_view)
+  red = min(fruit.red, apples_in_view - golden)
+  frame.put(first_column, row, "┌", wicker)
   frame.append("★".repeat(golden), ink.gold)
   frame.append("●".repeat(red), ink.red_apple)
-  frame.append("─".repeat(3 - golden - red) + "┐", wicker)
-  frame.put(column - 2, row + 1, "╰───╯", wicker)
-  frame.put(column, row + 1, "{fruit.weight()}", ink.strong)
+  frame.append("─".repeat(apples_in_view - golden - red) + "┐", wicker)
+  frame.put(first_column, last_row, basket_bottom, wicker)
+  frame.put(column, last_row, "{fruit.weight()}", ink.strong)
 }
 
-// A basket is five columns wide and two rows high, and `rim` is the middle of its upper row.
+// Returns where a basket's rim ends up, which is higher if any of it would hang over the ledge.
 fn come_to_rest(rim: Point, ledge: Ledge?) -> Point {
   below = ledge else return rim
   (column, row) = rim.cell()
-  is_over_it = below.first_column - 2 <= column <= below.last_column + 2
-  if is_over_it { rim.moved_by_rows(min(below.row - 2 - row, 0)) } else { rim }
+  is_over_it =
+    below.first_column - columns_beside_rim <= column <= below.last_column + columns_beside_rim
+  if is_over_it { rim.moved_by_rows(min(below.row - basket_rows - row, 0)) } else { rim }
 }
 
 // `reaching_for` is a place in the frame that the nearer arm points to.
