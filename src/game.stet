@@ -160,6 +160,8 @@ pub fn Game.take_back(edit self) {
 
 // However far the rival has got since, taking a move back leaves the very game that there was. That
 // includes the earlier steps, so the same goes for taking those back.
+//
+// This is a proof, so nothing calls it. It can't be a `proof fn`, since its moves edit a game.
 pub fn counts_as_never_made(before: Game, move: Move, rivals_moves: Size) -> Bool {
   require before.you.ride.allows(move), move is not :ride_on
   claim result

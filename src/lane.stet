@@ -134,6 +134,9 @@ pub proof fn shuffle_is_hidden(a: Lane, b: Lane) {
 }
 
 // From then on, a move reveals nothing about the deck but the card that it draws.
+//
+// This is a proof, so nothing calls it. It's about `play`, which edits its attempt, and a
+// `proof fn` can't make such a call.
 pub fn reveals_only_the_drawn_card(take a: Attempt, take b: Attempt, move: Move) -> Bool {
   require a.ride == b.ride, a.ride.allows(move)
   claim result

@@ -23,7 +23,10 @@ test "a higher bough is worth more, and the top two are on opposite sides" (seed
   }
 }
 
-// The chance of falling is only exact if no card is likelier to come up than another.
+// The chance of falling is only exact if no card is likelier to come up than another. The
+// statistics in lane.tests don't cover this test. They read the deck, where this draws from it as a
+// rider does, and they allow more: a card that comes first 30% too often would likely fail here
+// and pass there.
 test "every card is as likely as any other to come first" {
   var seen = Map<Card, Int>()
   for seed in 0..3200 {

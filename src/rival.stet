@@ -38,6 +38,9 @@ pub proof fn ends_once(lane: Lane, last: Int, moves: Int) {
 
 // Given two decks that have shown the same cards so far, the rival does the same with both. The
 // rides can only come to differ by a different card being drawn.
+//
+// This is a proof, so nothing calls it. It's about `take_turn`, which edits its attempt, and a
+// `proof fn` can't make such a call.
 pub fn ignores_the_order(take a: Attempt, take b: Attempt) -> Bool {
   require a.ride == b.ride, not a.ride.is_over()
   claim result
@@ -48,7 +51,8 @@ pub fn ignores_the_order(take a: Attempt, take b: Attempt) -> Bool {
     or (a.ride.drawn.size == b.ride.drawn.size and a.ride.drawn.last() != b.ride.drawn.last())
 }
 
-// The same goes for a whole ride, however many moves it has taken.
+// The same goes for a whole ride, however many moves it has taken. This is only about rides that
+// the rival has made from the start, where the proof above covers any two attempts.
 pub proof fn whole_ride_ignores_the_order(a: Lane, b: Lane, moves: Int) {
   require a.is_reshuffle_of(b)
   claim if alone_on(a, moves) is some(on_a) and alone_on(b, moves) is some(on_b) {
@@ -83,6 +87,8 @@ pub fn choose(ride: Ride) -> Move {
 }
 
 // Dismounting would store that fruit anyway, so such a tip would gain nothing.
+//
+// This is a proof, so nothing calls it. It can't be a `proof fn`, since the tip edits a ride.
 pub fn never_tips_just_before_dismounting(take ride: Ride) -> Bool {
   require not ride.is_over()
   claim result
