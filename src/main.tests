@@ -3,8 +3,8 @@ import sockets { FakeSignals }
 import system { FakeEnv, FakeLog, FakeStdin, FakeStdout }
 import unix { FakeTerminal }
 import extra/tui
-import ./test_helpers/keystrokes { quick_game, quick_lane, to_left, to_the_cart }
-import ./test_helpers/player { bottom_line }
+import ./test_helpers/keystrokes { left, quick_game, quick_lane, right, to_left, to_the_cart }
+import ./test_helpers/player { bottom_line, expect_shown }
 
 with Env = FakeEnv.new(),
   Log = FakeLog.new(),
@@ -70,6 +70,30 @@ test "it opens on the rules, and --seed chooses the lanes" {
   Stdin.after(2s, "qy")
   expect main() == 0 and Stdout.out.contains("APPLES FROM A HIGH WHEELER")
   expect Stdout.out.contains("Chance of falling: 5 in 15")
+}
+
+test "the example in README.md runs as shown" {
+  run_as_written()
+  Env.arguments = ["--seed", "7"]
+  var typed = ""
+  for (keys, shown) in [
+    ("", "You climb into the saddle. No card can throw you yet."),
+    ("r", "Lean 0 + pull 0 + card ←1 = ←1. Pick a bough and a basket."),
+    ("1{right} ", "Ride on   7 in 15 to spill the baskets"),
+    ("r", "Lean 2→ + pull 3→ + card ←5 = 0. Pick a bough and a basket."),
+    ("2{left} ", "Ride on with 5 points at stake, or dismount and keep it?"),
+    ("t", "You tip the basket and store 2 points. You now carry 3 points."),
+    ("d", "You step down and store 3 points."),
+  ] {
+    typed.add(keys)
+    expect screen_after(typed).contains(shown)
+  }
+
+  expect_shown(screen_after("{typed} "), [
+    "The rival falls and spills 3 points!",
+    "Stored: you 5, rival 0",
+  ])
+  expect Stdout.out.contains("The rival sets off down the same lane.")
 }
 
 test "a seed that isn't a whole number from 0 up is refused" {
