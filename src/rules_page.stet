@@ -31,21 +31,32 @@ const below_the_picture = """
   and sees no more than you do. The larger store after five lanes wins.
   """
 
+// A stretch of one line that's all in one style.
+data Piece { column: Int, row: Int, text: Text, style: Style }
+
+const pieces: List<Piece> = lay_out(7, 0, "*APPLES FROM A HIGH WHEELER*")
+  + lay_out(41, 1, beside_the_picture)
+  + lay_out(1, 17, below_the_picture)
+
 pub fn draw(edit frame: Frame) {
-  frame.put(7, 0, "APPLES FROM A HIGH WHEELER", ink.gold)
-  draw_text(edit frame, 41, 1, beside_the_picture)
-  draw_text(edit frame, 1, 17, below_the_picture)
+  for piece in pieces { frame.put(piece.column, piece.row, piece.text, piece.style) }
 }
 
-fn draw_text(edit frame: Frame, column: Int, top: Int, text: Str) {
+fn lay_out(left_edge: Int, top: Int, text: Str) -> List<Piece> {
+  var found = List<Piece>()
   for row, line in text.lines() {
-    frame.put(column, top + row, "", ink.plain)
-    var stands_out = false
-    for piece in line.split('*') {
-      frame.append(piece, if stands_out { accent(piece) } else { ink.plain })
-      stands_out = not stands_out
+    var column = left_edge
+    for at, piece in line.split('*').list() {
+      style = if at % 2 == 0 { ink.plain } else { accent(piece) }
+      if not piece.is_empty() {
+        found.push(Piece { column, row: top + row, text: piece, style })
+      }
+
+      column += piece.char_count()
     }
   }
+
+  found
 }
 
 fn accent(piece: Str) -> Style {
