@@ -7,7 +7,7 @@ None.
 1. The chance of falling that I'm shown is exact for the cards remaining, my lean and my baskets. So each remaining card is as likely as any other to come next, whatever I've seen in this lane or an earlier one. The points and the chance that I'm shown for a tip are exactly what I store and what I face once I've tipped.
 2. Every point that a rider has picked is in exactly one place: their baskets, their store, or spilled by their fall. A fall spills only what's still in the baskets, dismounting stores all of that, and nothing is stored twice. Points leave my store only when I take back the tip or dismount that stored them.
 3. The rival decides without knowing the order of the deck, and how I rode makes no difference to its ride.
-4. The screen never gives away a card that I then face. So `u` does nothing once the rival has drawn a card that I haven't, or while a seed that I didn't choose is on show and I had a tree to go. Unless I gave `--seed`, nothing that one game shows me tells me the lanes or decks of the next.
+4. The screen doesn't give the order of the deck away to me either. So `u` does nothing once the rival has drawn a card that I haven't, or while a seed that I didn't choose is on show and I had a tree to go. Unless I gave `--seed`, nothing that one game shows me tells me the lanes or decks of the next.
 5. A road card that I've drawn stays out until the lane ends.
 6. My lean carries over into the next wobble, and every apple that I pick weighs on the side where I put it, until it's tipped.
 7. The rival rides the same lanes as I do, with the same trees, the same carts, the same cards and the same rules.
